@@ -1,0 +1,91 @@
+// Tidies a web address, and decides which addresses are spellings of the same one.
+import url
+
+pub data Address {
+  url: Text,       // Where readers are sent. It's as it was written, less the noise.
+  identity: Text,  // The same for every spelling, and not meant to be opened.
+}
+
+// Returns none unless `written` is an http or https address with no user name or password.
+pub fn tidy(written: Str) -> Address? {
+  repaired = try url.repair(written)
+  parts = try url.parse(repaired)
+  scheme = try parts.normalized_scheme()
+  if scheme is not "http" | "https" or parts.userinfo is not none { return none }
+
+  host = try tidy_host(parts)
+  usual_port = if scheme == "http" { 80 } else { 443 }
+  port = if parts.port is some(number) and number != usual_port { ":{number}" } else { "" }
+  path = if parts.path.is_empty() { "/" } else { url.remove_dot_segments(parts.path) }
+  params = (parts.query else "").split('&').filter(param => not is_noise(param))
+  query = if params.is_empty() { "" } else { "?{params.join("&")}" }
+  route = if parts.fragment is some(fragment) and is_route(fragment) { "#{fragment}" } else { "" }
+
+  Address {
+    url: "{scheme}://{host}{port}{path}{query}{route}",
+    identity: "{without_www(host)}{port}{path_identity(path)}?{query_identity(params)}{route}",
+  }
+}
+
+fn tidy_host(parts: url.Parts) -> Text? {
+  host = try parts.normalized_host()
+  match try Url.host_kind(host) {
+    :name | :v4(_) => host
+    :v6(high, low) => "[{ipv6_groups(high)}:{ipv6_groups(low)}]"
+    :unicode | :ends_in_number => none
+  }
+}
+
+fn ipv6_groups(half: u64) -> Text {
+  [48, 32, 16, 0].map(shift => ((half >> shift) & 0xffff).hex(1)).join(":")
+}
+
+fn without_www(host: Str) -> Str {
+  if host.strip_prefix("www.") is some(rest) and rest.has('.') { rest } else { host }
+}
+
+// These never choose the page, on any site. A name such as `ref` or `source` sometimes does, and
+// merging two different pages is worse than leaving a duplicate.
+const tracking_prefixes: List<Text> = ["utm_", "mtm_", "hsa_", "__hs"]
+
+const tracking_names: List<Text> = [
+  "_ga", "_gl", "_hsenc", "_hsmi", "dclid", "fbclid", "gad_source", "gbraid", "gclid", "gclsrc",
+  "igsh", "igshid", "jsessionid", "mc_cid", "mc_eid", "mkt_tok", "msclkid", "phpsessid",
+  "pk_campaign", "pk_kwd", "ref_src", "srsltid", "ttclid", "twclid", "wbraid", "yclid",
+]
+
+fn is_noise(param: Str) -> Bool {
+  name = param_name(param).lower_ascii()
+  param.is_empty()
+    or tracking_names.has(name)
+    or tracking_prefixes.any(prefix => name.starts_with(prefix))
+}
+
+// A fragment is a place within a page, except where a site's scripts use it to choose the page.
+fn is_route(fragment: Str) -> Bool {
+  fragment.size > 1 and (fragment.starts_with("/") or fragment.starts_with("!"))
+}
+
+fn path_identity(path: Str) -> Text {
+  var segments = path.split('/').map(segment => respell(segment, plus_is_space: false))
+  if segments.last() is some("index.html" | "index.htm") { _ = segments.pop() }
+  while segments.last() is some("") { _ = segments.pop() }
+  segments.join("/")
+}
+
+// The sort is stable, since the order of a repeated parameter's values can matter.
+fn query_identity(params: [Str]) -> Text {
+  params
+    .sorted_by(param => param_name(param))
+    .map(param => "{param_name(param)}={respell(param.cut('=').1 else "", plus_is_space: true)}")
+    .join("&")
+}
+
+fn param_name(param: Str) -> Text { respell(param.cut('=').0, plus_is_space: true) }
+
+// Gives a component one choice of percent escapes. A query may have a % that begins no escape, and
+// such a component is left as it is.
+fn respell(component: Str, plus_is_space: Bool) -> Text {
+  decoded = component.bytes.percent_decode(plus_is_space) else return component
+  decoded.percent_encode()
+}

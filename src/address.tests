@@ -1,0 +1,67 @@
+fn tidied(written: Str) -> Address { tidy(written) else panic("{written} was refused") }
+
+test "noise is stripped from the address that readers get" {
+  for (written, expected) in [
+    (" HTTPS://Example.COM.:443 ", "https://example.com/"),
+    ("http://www.example.com:80/a/./b/../C/", "http://www.example.com/a/C/"),
+    ("https://example.com/a?utm_source=x&b=2&FBCLID=y&&a=1#top", "https://example.com/a?b=2&a=1"),
+    ("https://example.com/a?%75tm_medium=x", "https://example.com/a"),
+    ("https://example.com:8443/é b", "https://example.com:8443/%C3%A9%20b"),
+    ("https://example.com/?gclid=1#/kites/2", "https://example.com/#/kites/2"),
+    ("http://[2001:DB8::1]/", "http://[2001:db8:0:0:0:0:0:1]/"),
+  ] {
+    expect tidied(written).url == expected
+  }
+}
+
+test "spellings of one address have one identity" {
+  identity = tidied("https://example.com/Kite_(toy)?a=1&b=x+y").identity
+  origin = each("http://example.com", "https://WWW.example.com:443", "http://example.com.:80")
+  path = each("/Kite_%28toy%29", "/%4bite_(toy)/", "/x/../Kite_(toy)/index.html")
+  query = each("?b=x%20y&a=1", "?a=%31&utm_campaign=z&b=x y&", "?_ga=1&a=1&b=x+y#part-2")
+  expect tidied("{origin}{path}{query}").identity == identity
+}
+
+test "different pages have different identities" {
+  pages = [
+    "example.com/", "example.org/", "blog.example.com/", "example.com:8080/", "www.com/", "com/",
+    "example.com/a", "example.com/A", "example.com/a/b", "example.com/a%2Fb", "example.com/a//b",
+    "example.com/a%252Fb", "example.com/a+b", "example.com/a%20b", "example.com/myindex.html",
+    "example.com/?a=1&b=2", "example.com/?a=1%26b=2", "example.com/%3Fa=1&b=2",
+    "example.com/?a=1&a=2", "example.com/?a=2&a=1", "example.com/?q=c++", "example.com/?q=c%2B%2B",
+    "example.com/?ref=main", "example.com/?q=utm_source", "example.com/?q=%FF",
+    "example.com/?q=%FE", "example.com/?q=%", "example.com/#/a", "example.com/#/b",
+    "example.com/#!a",
+  ]
+
+  expect Set.of(pages.map(page => tidied("https://{page}").identity)).size == pages.size
+}
+
+test "anything but a plain web address is refused" {
+  written = each(
+    "",
+    "example.com",
+    "//example.com",
+    "javascript:alert(1)",
+    "ftp://example.com/",
+    "https:///a",
+    "https://bank.example@example.com/",
+    "https://example.com/a\nb",
+    "https://0x7f.1/",
+    "https://münchen.example/",
+  )
+
+  expect tidy(written) is none
+}
+
+const pieces: List<Text> = [
+  "/", ".", "..", "?", "&", "=", "#", "!", "%", "%2e", "%2F", "+", " ", "é", "a", "index.html",
+  "utm_a",
+]
+
+test "tidying a tidy address changes nothing" (picks: List<u8>, rest: Text) {
+  written = "https://example.com/{picks.map(pick => pieces[pick % pieces.size]).join("")}"
+  for candidate in [written, written + rest, "http://{rest}"] {
+    if tidy(candidate) is some(address) { expect tidy(address.url) == some(address) }
+  }
+}
