@@ -1,7 +1,14 @@
-// The public record of links. Its tables are private, so every change to them is made here.
+// The public record of links and votes. Its tables are private, so every change to them is made
+// here.
+//
+// The ledger has its own clock, which follows the machine's but never goes back. Each change to a
+// link moves that clock on, and adds the link's new standing to the history at the new time. So
+// the history up to any time that the clock has reached is final.
+import error
 import server/saved_state { Tx }
 import server/store
 import ./address { Address }
+import ./score { Standing }
 
 // A link is as its first submission made it.
 pub data Link { address: Address, title: Text, submitted_by: Text, submitted_at: Moment }
@@ -12,22 +19,98 @@ LinkIndexes is store.Indexes<Text, Link> {
   fn add_keys(edit self, _id: Text, link: Link) { @identity.add_unique(link.address.identity) }
 }
 
-pub type Ledger { links: store.Table<Text, Link, store.InMemory, LinkIndexes> = store.Table() }
+data Vote {}
+
+pub type Ledger {
+  pub readonly now: Moment = Moment.epoch(),
+  links: store.Table<Text, Link, store.InMemory, LinkIndexes> = store.Table(),
+  votes: store.Table<(Text, Text), Vote> = store.Table(),          // by link and member
+  history: store.Table<(Text, Moment), Standing> = store.Table(),  // by link and time
+}
+
 pub Ledger is store.Tables
 
 pub fn Ledger.empty() -> Ledger { Ledger {} }
 
 pub fn Ledger.link(self, id: Str) -> Link? { @links.get(id) }
 
-// Returns the link's id, which is `new_id` unless the address was already submitted.
-pub fn Ledger.submit(edit self, new_id: Str, take link: Link) -> Text {
-  if @links.find(it => it.identity, link.address.identity) is some((id, _)) { return id }
-  @links.insert(new_id, link)
+// Returns none if there was no such link at that time.
+pub fn Ledger.standing_at(self, id: Str, at: Moment) -> Standing? {
+  @history.all().under(id).through((id, at)).reversed().limit(1).values().first()
+}
+
+pub fn Ledger.standing(self, id: Str) -> Standing {
+  @standing_at(id, @now) else panic("a link has a standing from the time that it's submitted")
+}
+
+// The time that a change in `tx` is recorded at.
+fn Ledger.next_time(self, tx: Tx) -> Moment {
+  time = max(tx.now, @now + 1us)
+  if time <= @now { panic("the clock has reached the end of its range") }
+  time
+}
+
+fn Ledger.record(edit self, tx: Tx, id: Str, standing: Standing) {
+  @now = @next_time(tx)
+  @history.insert((id, @now), Standing { ..standing, votes: @votes.count_under(id) })
+}
+
+pub data Submission { address: Address, title: Text, member_name: Text }
+
+// A submission is its member's vote. Returns the link's id, which is `new_id` unless the address
+// was already submitted.
+pub fn Ledger.submit(edit self, tx: Tx, new_id: Str, submission: Submission) -> Text {
+  Submission { address, title, member_name } = submission
+  if @links.find(it => it.identity, address.identity) is some((id, _)) {
+    @vote(tx, id)
+    return id
+  }
+
+  submitted_at = @next_time(tx)
+  @links.insert(new_id, Link { address, title, submitted_by: member_name, submitted_at })
+  @votes.put((new_id, tx.user_id), Vote {})
+  @record(tx, new_id, Standing { votes: 1 })
   new_id
 }
 
-pub fn Ledger.check_rules(self, before: Ledger, edit tx: Tx) {
-  Ledger { links } = self  // A new table won't compile until it's listed here.
+// Does nothing if the member has already voted for this link.
+pub fn Ledger.vote(edit self, tx: Tx, id: Str) {
+  if not @links.has(id) { fail error.not_found() }
+  if @votes.has((id, tx.user_id)) { return }
+  @votes.insert((id, tx.user_id), Vote {})
+  @record(tx, id, @standing(id))
+}
 
+// Does nothing if the member has no vote on this link.
+pub fn Ledger.withdraw_vote(edit self, tx: Tx, id: Str) {
+  if not @links.has(id) { fail error.not_found() }
+  if not @votes.has((id, tx.user_id)) { return }
+  @votes.remove((id, tx.user_id))
+  @record(tx, id, @standing(id))
+}
+
+pub fn Ledger.check_rules(self, before: Ledger, edit tx: Tx) {
+  Ledger { now, links, votes, history } = self  // A new table won't compile until it's listed here.
+
+  tx.guard_rule("the clock never goes back", now >= before.now)
   tx.guard_rule("a link is never edited or removed", links.all_old_rows(before.links, _ => false))
+
+  past_is_final = history.all_changes(before.history, ((_, at), earlier, _) => {
+    earlier is none and before.now < at <= now
+  })
+
+  tx.guard_rule("the history is only added to, and never in the past", past_is_final)
+
+  own_votes = votes.all_changes(before.votes, ((_, member), _, _) => member == tx.user_id)
+  tx.guard_rule("a member can change only their own votes", own_votes)
+
+  // A link has at most one row in `votes` for each member, so these are counts of members.
+  votes_add_up = votes.all_changes(before.votes, ((id, _), _, _) => {
+    history.get((id, now))?.votes == votes.count_under(id)
+  })
+    and history.all_changes(before.history, ((id, _), _, standing) => {
+      standing?.votes == votes.count_under(id)
+    })
+
+  tx.guard_rule("a link's votes are the number of members who vote for it", votes_add_up)
 }

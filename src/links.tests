@@ -1,5 +1,6 @@
+import tasks
 import server/scenarios { anonymous }
-import ./scene { sign_up, with_server }
+import ./scene { add_link, sign_up, with_server }
 
 with scenarios
 
@@ -29,5 +30,59 @@ test "another spelling is merged into the first submission" {
     shown = anonymous().get("/links/{first.text_at("id")}")
     expect shown.text_at("url") == "https://example.com/kites" and shown.text_at("title") == "Kites"
     expect anonymous().get("/links/unknown").status() == 404
+  })
+}
+
+test "submissions pool their votes, and a member counts once" {
+  with_server(() => {
+    (ann, bo, cy) = (sign_up("ann"), sign_up("bo"), sign_up("cy"))
+    id = add_link(ann, "https://example.com/kites")
+    expect scene.submit(ann, "http://example.com/kites/").int_at("votes") == 1
+    expect scene.vote(ann, id).int_at("votes") == 1
+    expect scene.submit(bo, "https://example.com/kites#top").int_at("votes") == 2
+    expect scene.vote(bo, id).int_at("votes") == 2
+    expect scene.vote(cy, id).int_at("votes") == 3
+    expect scene.submit(cy, "https://www.example.com/kites").int_at("votes") == 3
+  })
+}
+
+test "a member withdraws only their own vote, and may give it again" {
+  with_server(() => {
+    (ann, bo) = (sign_up("ann"), sign_up("bo"))
+    id = add_link(ann, "https://example.com/kites")
+    expect bo.delete("/links/{id}/vote").int_at("votes") == 1
+    for _ in 0..2 { expect ann.delete("/links/{id}/vote").int_at("votes") == 0 }
+    expect scene.vote(ann, id).int_at("votes") == 1
+    expect scene.vote(ann, "unknown").status() == 404
+      and ann.delete("/links/unknown/vote").status() == 404
+  })
+}
+
+const spellings: List<Text> = ["https://example.com/kites", "http://www.example.com/kites/"]
+
+test "members who submit at the same time make one link, with a vote each" {
+  with_server(() => {
+    members = [sign_up("ann"), sign_up("bo")]
+    replies = simulate(only: [], () => {
+      tasks.map_index(4, i => scene.submit(members[i / 2], spellings[i % 2]))
+    })
+
+    id = replies[0].text_at("id")
+    expect replies.count(reply => reply.status() == 201) == 1
+    expect replies.all(reply => reply.text_at("id") == id)
+    expect anonymous().get("/links/{id}").int_at("votes") == 2
+  })
+}
+
+test "whatever fails, an acknowledged vote is kept and a retry doesn't count twice" {
+  with_server(() => {
+    id = add_link(sign_up("ann"), spellings[0])
+    voters = [sign_up("bo"), sign_up("cy")]
+    replies = simulate(() => tasks.map_index(2, i => scene.vote(voters[i], id)))
+
+    acknowledged = replies.count(reply => reply.end is :status(200))
+    expect anonymous().get("/links/{id}").int_at("votes") >= 1 + acknowledged
+    for voter in voters { expect scene.vote(voter, id).status() == 200 }
+    expect anonymous().get("/links/{id}").int_at("votes") == 3
   })
 }

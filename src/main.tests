@@ -2,13 +2,14 @@
 import server/access_test { Customer }
 import server/request_search
 import server/scenarios
-import ./scene { log_in, sign_up, submit, with_server }
+import ./scene { add_link, log_in, sign_up, vote, with_server }
 
 with scenarios
 
 fn set_up_member(name: Str) -> Customer {
   (member, spare) = (sign_up(name), log_in(name))
-  _ = submit(member, "https://{name}.example/kites")
+  id = add_link(member, "https://{name}.example/kites")
+  _ = vote(member, id)
   Customer { people: [member], leavers: [(spare, spare.new_request("POST", "/logout", ""))] }
 }
 

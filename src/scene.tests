@@ -17,3 +17,8 @@ pub fn log_in(name: Str) -> TestClient {
 pub fn submit(member: TestClient, url: Str, title: Str = "A title") -> Reply {
   member.post("/links", json.object().put("url", url).put("title", title).finish())
 }
+
+// Submits a link, and returns its id.
+pub fn add_link(member: TestClient, url: Str) -> Text { submit(member, url).text_at("id") }
+
+pub fn vote(member: TestClient, id: Str) -> Reply { member.put("/links/{id}/vote", "") }

@@ -1,0 +1,50 @@
+// These tests break each rule on purpose. The routes never do, so nothing else would notice if a
+// rule were weakened or removed.
+import ./address
+
+const start = Moment.from_seconds(1_800_000_000)
+
+// Returns the rule that Bo breaks by this edit, to a ledger in which Ann has submitted "kites".
+fn broken_by(make_edit: fn(edit Ledger, Tx) fails error.Error) -> Text? {
+  var before = Ledger {}
+  tidied = address.tidy("https://example.com/kites") else panic("it's a valid address")
+  submission = Submission { address: tidied, title: "Kites", member_name: "ann" }
+  _ = before.submit(saved_state.fake_tx("ann", start), "kites", submission)
+
+  var after = copy before, tx = saved_state.fake_tx("bo", start + 1h)
+  make_edit(edit after, tx)
+  after.check_rules(before, edit tx)
+  tx.broken_rule.map(failure => "{failure.text()}")
+}
+
+fn breaks(words: Str, make_edit: fn(edit Ledger, Tx) fails error.Error) -> Bool {
+  broken_by(make_edit) is some(rule) and rule.contains(words)
+}
+
+test "an ordinary vote breaks no rule" {
+  expect broken_by((ledger, tx) => ledger.vote(tx, "kites")) is none
+}
+
+test "the past can't be changed" {
+  expect breaks("clock", (ledger, _) => ledger.now = start - 1us)
+  expect breaks("never edited", (ledger, _) => ledger.links.remove("kites"))
+  expect breaks("history", (ledger, _) => ledger.history.remove(("kites", start)))
+  expect breaks("history", (ledger, _) => {
+    ledger.history.insert(("kites", start + each(-1us, 1us)), ledger.standing("kites"))
+  })
+}
+
+test "a member can change only their own votes" {
+  expect breaks("their own", (ledger, tx) => {
+    ledger.votes.remove(("kites", "ann"))
+    ledger.record(tx, "kites", ledger.standing("kites"))
+  })
+}
+
+test "a link's votes are the number of members who vote for it" {
+  expect breaks("number of members", (ledger, _) => ledger.votes.insert(("kites", "bo"), Vote {}))
+  expect breaks("number of members", (ledger, _) => {
+    ledger.now += 1s
+    ledger.history.insert(("kites", ledger.now), Standing { ..ledger.standing("kites"), votes: 2 })
+  })
+}
