@@ -69,7 +69,7 @@ pub fn Ledger.submit(edit self, tx: Tx, new_id: Str, submission: Submission) -> 
   submitted_at = @next_time(tx)
   @links.insert(new_id, Link { address, title, submitted_by: member_name, submitted_at })
   @votes.put((new_id, tx.user_id), Vote {})
-  @record(tx, new_id, Standing { votes: 1 })
+  @record(tx, new_id, Standing { votes: 1, aged_from: submitted_at })
   new_id
 }
 

@@ -23,12 +23,21 @@ data LinkView is Json {
   submitted_by: Text,
   submitted_at: Moment,
   votes: Int,
+  score: Int,
 }
 
 fn view_of(ledger: Ledger, id: Str) -> LinkView {
   Link { address, title, submitted_by, submitted_at } = error.found(ledger.link(id))
   standing = ledger.standing(id)
-  LinkView { id, url: address.url, title, submitted_by, submitted_at, votes: standing.votes }
+  LinkView {
+    id,
+    url: address.url,
+    title,
+    submitted_by,
+    submitted_at,
+    votes: standing.votes,
+    score: standing.score(ledger.now),
+  }
 }
 
 type WrittenUrl = Text where it.size <= 2048

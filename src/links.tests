@@ -7,7 +7,7 @@ with scenarios
 test "a member submits a link" {
   with_server(() => {
     reply = scene.submit(sign_up("ann"), "https://example.com/kites", "Kites")
-    expect reply.status() == 201
+    expect reply.status() == 201 and reply.int_at("score") == 10_000
     expect reply.text_at("title") == "Kites" and reply.text_at("submitted_by") == "ann"
   })
 }

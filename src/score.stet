@@ -1,4 +1,59 @@
-// What a link's score is made from.
+// A link's score, which is its votes times its freshness.
+//
+// Past pages are worked out again each time that they're asked for, so changing a number here
+// changes them too. A new formula has to apply only from the time that it's released.
 
 // All that can change about a link.
-pub data Standing { votes: Size }
+pub data Standing { votes: Size, aged_from: Moment }
+
+const full_freshness = 10_000
+const minutes_in_day = 1440
+
+// What one vote is worth at this age: 10,000 / (1 + days)², rounded down. That's half after 10
+// hours, a quarter after a day, and nothing after 99 days.
+pub fn freshness(age_minutes: Size) -> Int {
+  claim 0 <= result <= 10_000
+
+  span = minutes_in_day + age_minutes
+  full_freshness * minutes_in_day * minutes_in_day / span / span  // The square could overflow.
+}
+
+pub fn Standing.age_minutes(self, at: Moment) -> Size {
+  require at >= @aged_from
+
+  (at - @aged_from).seconds() / 60
+}
+
+pub fn Standing.score(self, at: Moment) -> Int {
+  require at >= @aged_from
+  claim 0 <= result <= @votes * 10_000
+
+  @votes * freshness(@age_minutes(at))
+}
+
+pub proof fn age_never_raises_a_score(standing: Standing, earlier: Moment, later: Moment) {
+  require standing.aged_from <= earlier <= later
+  claim standing.score(later) <= standing.score(earlier)
+
+  freshness_only_falls(standing.age_minutes(earlier), standing.age_minutes(later))
+}
+
+proof fn freshness_only_falls(younger: Size, older: Size) {
+  require younger <= older
+  claim freshness(older) <= freshness(younger)
+
+  top = full_freshness * minutes_in_day * minutes_in_day
+  (short, long) = (minutes_in_day + younger, minutes_in_day + older)
+  quotient_falls(top, top, short, long)
+  quotient_falls(top / short, top / long, short, long)
+}
+
+proof fn quotient_falls(large: Int, small: Int, short: Int, long: Int) {
+  require 0 <= small <= large, 0 < short <= long
+  claim small / long <= large / short
+}
+
+pub proof fn a_vote_never_lowers_a_score(standing: Standing, votes: Size, at: Moment) {
+  require standing.aged_from <= at, votes >= standing.votes
+  claim Standing { ..standing, votes }.score(at) >= standing.score(at)
+}

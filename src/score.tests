@@ -1,0 +1,22 @@
+const start = Moment.from_seconds(1_800_000_000)
+
+// Past pages depend on these exact numbers.
+test "a score fades with age" {
+  standing = Standing { votes: 3, aged_from: start }
+  for (age, expected) in [
+    (0s, 30_000),
+    (59s, 30_000),
+    (1m, 29_958),
+    (10h, 14_946),
+    (24h, 7500),
+    (24h * 99, 3),
+    (24h * 99 + 1m, 0),
+    (24h * 365 * 10_000, 0),
+  ] {
+    expect standing.score(start + age) == expected
+  }
+}
+
+test "a link with no votes scores nothing" {
+  expect Standing { votes: 0, aged_from: start }.score(start) == 0
+}
