@@ -1,9 +1,11 @@
 // Tidies a web address, and decides which addresses are spellings of the same one.
 import url
+import ./site
 
 pub data Address {
   url: Text,       // Where readers are sent. It's as it was written, less the noise.
   identity: Text,  // The same for every spelling, and not meant to be opened.
+  site: Text,
 }
 
 // Returns none unless `written` is an http or https address with no user name or password.
@@ -24,6 +26,7 @@ pub fn tidy(written: Str) -> Address? {
   Address {
     url: "{scheme}://{host}{port}{path}{query}{route}",
     identity: "{without_www(host)}{port}{path_identity(path)}?{query_identity(params)}{route}",
+    site: if Url.host_kind(host) is some(:name) { site.of_name(without_www(host)) } else { host },
   }
 }
 

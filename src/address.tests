@@ -37,6 +37,12 @@ test "different pages have different identities" {
   expect Set.of(pages.map(page => tidied("https://{page}").identity)).size == pages.size
 }
 
+test "an address's site ignores its spelling and port, and an IP address is a site of its own" {
+  expect tidied("https://Blog.Example.com.:8443/a").site == "example.com"
+  expect tidied("https://www.github.io/").site == tidied("https://github.io/").site
+  expect tidied("http://192.0.2.7/").site == "192.0.2.7"
+}
+
 test "anything but a plain web address is refused" {
   written = each(
     "",

@@ -19,6 +19,7 @@ pub fn add_routes(edit router: http.Router<Text>) {
 data LinkView is Json {
   id: Text,
   url: Text,
+  site: Text,
   title: Text,
   submitted_by: Text,
   submitted_at: Moment,
@@ -32,6 +33,7 @@ fn view_of(ledger: Ledger, id: Str) -> LinkView {
   LinkView {
     id,
     url: address.url,
+    site: address.site,
     title,
     submitted_by,
     submitted_at,

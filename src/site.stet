@@ -1,0 +1,40 @@
+// Which site a host belongs to. Subdomains count as their parent, or a site could get round its
+// limit by making up new ones.
+
+// Registries that sell names one level below a country's code, as in example.co.uk.
+const country_registries: List<Text> = [
+  "ac", "co", "com", "edu", "go", "gob", "gov", "govt", "ltd", "me", "ne", "net", "or", "org",
+  "sch",
+]
+
+// Hosts that give each of their unrelated users a subdomain.
+const shared_hosts: List<Text> = [
+  "bearblog.dev", "blogspot.com", "codeberg.page", "github.io", "gitlab.io", "itch.io",
+  "neocities.org", "netlify.app", "pages.dev", "substack.com", "tumblr.com", "vercel.app",
+  "wordpress.com",
+]
+
+// `name` is a host name in lowercase, and not an IP address.
+pub fn of_name(name: Str) -> Text {
+  labels = name.split('.').list()
+  [second_level, top_level] = labels.last_items(2) else return name
+  is_shared = shared_hosts.has("{second_level}.{top_level}")
+    or (top_level.size == 2 and country_registries.has(second_level))
+
+  labels.last_items(if is_shared { 3 } else { 2 }).join(".")
+}
+
+test "a host's site is the name that its owner registered" {
+  for (name, site) in [
+    ("example.com", "example.com"),
+    ("a.b.example.com", "example.com"),
+    ("blog.example.de", "example.de"),
+    ("shop.example.co.uk", "example.co.uk"),
+    ("shop.co.com", "co.com"),
+    ("docs.ann.github.io", "ann.github.io"),
+    ("github.io", "github.io"),
+    ("intranet", "intranet"),
+  ] {
+    expect of_name(name) == site
+  }
+}
