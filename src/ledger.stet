@@ -8,6 +8,7 @@ import error
 import server/saved_state { Tx }
 import server/store
 import ./address { Address }
+import ./ranking { Candidate }
 import ./score { Standing }
 
 // A link is as its first submission made it.
@@ -21,11 +22,22 @@ LinkIndexes is store.Indexes<Text, Link> {
 
 data Vote {}
 
+// `starts` has the rows of the history at which a link's age starts.
+data HistoryIndexes { starts: store.Index<Moment> }
+
+HistoryIndexes is store.Indexes<(Text, Moment), Standing> {
+  fn add_keys(edit self, key: (Text, Moment), standing: Standing) {
+    if key.1 == standing.aged_from { @starts.add(standing.aged_from) }
+  }
+}
+
 pub type Ledger {
   pub readonly now: Moment = Moment.epoch(),
   links: store.Table<Text, Link, store.InMemory, LinkIndexes> = store.Table(),
-  votes: store.Table<(Text, Text), Vote> = store.Table(),          // by link and member
-  history: store.Table<(Text, Moment), Standing> = store.Table(),  // by link and time
+  // By link and member.
+  votes: store.Table<(Text, Text), Vote> = store.Table(),
+  // By link and time.
+  history: store.Table<(Text, Moment), Standing, store.InMemory, HistoryIndexes> = store.Table(),
 }
 
 pub Ledger is store.Tables
@@ -41,6 +53,22 @@ pub fn Ledger.standing_at(self, id: Str, at: Moment) -> Standing? {
 
 pub fn Ledger.standing(self, id: Str) -> Standing {
   @standing_at(id, @now) else panic("a link has a standing from the time that it's submitted")
+}
+
+// The links as they stood at `at`, leaving out those whose age started before `since`.
+pub fn Ledger.candidates(self, since: Moment, at: Moment) -> List<Candidate> {
+  var found = List<Candidate>()
+  for (id, _) in @history.all_by(it => it.starts).from(since).through(at).keys() {
+    standing = @standing_at(id, at) else panic("the link had started by then")
+    site = @links.read(id, link => link.address.site) else panic("a link is never removed")
+    found.push(Candidate { id, site, score: standing.score(at), aged_from: standing.aged_from })
+  }
+
+  found
+}
+
+pub fn Ledger.has_links_before(self, time: Moment) -> Bool {
+  @history.all_by(it => it.starts).before(time).limit(1).count() > 0
 }
 
 // The time that a change in `tx` is recorded at.

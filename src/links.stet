@@ -16,7 +16,7 @@ pub fn add_routes(edit router: http.Router<Text>) {
   router.write("DELETE /links/:id/vote", withdraw_vote)
 }
 
-data LinkView is Json {
+pub data LinkView is Json {
   id: Text,
   url: Text,
   site: Text,
@@ -27,7 +27,7 @@ data LinkView is Json {
   score: Int,
 }
 
-fn view_of(ledger: Ledger, id: Str) -> LinkView {
+pub fn view_of(ledger: Ledger, id: Str) -> LinkView {
   Link { address, title, submitted_by, submitted_at } = error.found(ledger.link(id))
   standing = ledger.standing(id)
   LinkView {

@@ -9,12 +9,14 @@ import server/http
 import server/members
 import server/saved_state
 import ./accounts
+import ./front
 import ./links
 import ./state { database }
 
 fn add_routes(edit router: http.Router<Text>) {
   accounts.add_routes(edit router)
   links.add_routes(edit router)
+  front.add_routes(edit router)
   router.health("/healthz", () => true)
 }
 

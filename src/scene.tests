@@ -22,3 +22,8 @@ pub fn submit(member: TestClient, url: Str, title: Str = "A title") -> Reply {
 pub fn add_link(member: TestClient, url: Str) -> Text { submit(member, url).text_at("id") }
 
 pub fn vote(member: TestClient, id: Str) -> Reply { member.put("/links/{id}/vote", "") }
+
+// The ids of a front page's links, from the top.
+pub fn ids_on(page: Reply) -> List<Text> {
+  List.filled_by(page.int_at("entries.size"), i => page.text_at("entries.{i}.link.id"))
+}

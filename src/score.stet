@@ -9,6 +9,9 @@ pub data Standing { votes: Size, aged_from: Moment }
 const full_freshness = 10_000
 const minutes_in_day = 1440
 
+// From this age on, every score is 0.
+pub const faded_age = 24h * 100
+
 // What one vote is worth at this age: 10,000 / (1 + days)², rounded down. That's half after 10
 // hours, a quarter after a day, and nothing after 99 days.
 pub fn freshness(age_minutes: Size) -> Int {
@@ -24,7 +27,7 @@ pub fn Standing.age_minutes(self, at: Moment) -> Size {
   (at - @aged_from).seconds() / 60
 }
 
-pub fn Standing.score(self, at: Moment) -> Int {
+pub fn Standing.score(self, at: Moment) -> Size {
   require at >= @aged_from
   claim 0 <= result <= @votes * 10_000
 
@@ -51,6 +54,11 @@ proof fn freshness_only_falls(younger: Size, older: Size) {
 proof fn quotient_falls(large: Int, small: Int, short: Int, long: Int) {
   require 0 <= small <= large, 0 < short <= long
   claim small / long <= large / short
+}
+
+pub proof fn a_faded_link_scores_nothing(standing: Standing, at: Moment) {
+  require at - standing.aged_from >= faded_age
+  claim standing.score(at) == 0
 }
 
 pub proof fn a_vote_never_lowers_a_score(standing: Standing, votes: Size, at: Moment) {

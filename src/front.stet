@@ -1,0 +1,43 @@
+// The route for the front page.
+import json { Json }
+import server/http { Anyone, Request }
+import server/verbs { Verbs }
+import ./ledger { Ledger }
+import ./links { LinkView }
+import ./ranking { Entry }
+import ./score
+import ./state { database }
+
+pub fn add_routes(edit router: http.Router<Text>) { router.read("GET /front", show_page) }
+
+// Links that have faded score nothing and rank by age, below all newer ones. So they only have to
+// be read when there aren't enough others to fill the page.
+fn entries_at(ledger: Ledger, at: Moment) -> List<Entry> {
+  var reach = score.faded_age
+  loop {
+    entries = ranking.rank(ledger.candidates(since: at - reach, at))
+    if entries.size == ranking.page_size or not ledger.has_links_before(at - reach) {
+      return entries
+    }
+
+    reach = reach * 2
+  }
+}
+
+data EntryView is Json { position: Int, link: LinkView }
+data PageView is Json { at: Moment, entries: List<EntryView> }
+
+fn show_page(_: Anyone, request: Request) -> PageView {
+  database.read(request, state => {
+    at = state.ledger.now
+    var views = List<EntryView>()
+    for index, entry in entries_at(state.ledger, at) {
+      views.push(EntryView {
+        position: index + 1,
+        link: links.view_of(state.ledger, entry.link.id),
+      })
+    }
+
+    PageView { at, entries: views }
+  })
+}

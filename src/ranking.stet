@@ -1,0 +1,32 @@
+// Chooses a front page from links that have been scored.
+
+pub const page_size = 30
+pub const site_limit = 3
+
+pub data Candidate { id: Text, site: Text, score: Size, aged_from: Moment }
+
+// `crowded_above` counts the links that would be above this one but for the limit on a site.
+pub data Entry { link: Candidate, crowded_above: Int }
+
+pub type Absence = site_limit | page_full
+
+// Why a link can't be added below `entries`, or none if it can.
+pub fn absence(entries: [Entry], link: Candidate) -> Absence? {
+  if entries.count(entry => entry.link.site == link.site) >= site_limit { return :site_limit }
+  if entries.size >= page_size { return :page_full }
+  none
+}
+
+// The highest score goes first, and the newer link wins a tie.
+pub fn rank(candidates: [Candidate]) -> List<Entry> {
+  var entries = List<Entry>(), crowded_above = 0
+  for link in candidates.sorted_by(link => (-link.score, -link.aged_from.micros())) {
+    match absence(entries, link) {
+      none => entries.push(Entry { link, crowded_above })
+      some(:site_limit) => crowded_above += 1
+      some(:page_full) => break
+    }
+  }
+
+  entries
+}
