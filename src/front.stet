@@ -1,4 +1,4 @@
-// The route for the front page.
+// The route for the front page, as it is now or as it was at any earlier time.
 import json { Json }
 import server/http { Anyone, Request }
 import server/verbs { Verbs }
@@ -7,6 +7,7 @@ import ./links { LinkView }
 import ./ranking { Entry }
 import ./score
 import ./state { database }
+import ./timekeeper
 
 pub fn add_routes(edit router: http.Router<Text>) { router.read("GET /front", show_page) }
 
@@ -27,14 +28,17 @@ fn entries_at(ledger: Ledger, at: Moment) -> List<Entry> {
 data EntryView is Json { position: Int, link: LinkView }
 data PageView is Json { at: Moment, entries: List<EntryView> }
 
-fn show_page(_: Anyone, request: Request) -> PageView {
+data When is http.Query { at: Moment? = none }
+
+fn show_page(_: Anyone, request: Request, when: When) -> PageView {
+  if when.at is some(at) { timekeeper.wait_until_final(at) }
   database.read(request, state => {
-    at = state.ledger.now
+    at = when.at else state.ledger.now
     var views = List<EntryView>()
     for index, entry in entries_at(state.ledger, at) {
       views.push(EntryView {
         position: index + 1,
-        link: links.view_of(state.ledger, entry.link.id),
+        link: links.view_at(state.ledger, entry.link.id, at),
       })
     }
 

@@ -1,4 +1,8 @@
-import server/scenarios { anonymous, day, wait }
+import tasks
+import time
+import server/scenarios {
+  Reply, anonymous, day, hour, move_clock, power_loss, set_disk_fault, start, wait,
+}
 import ./scene { add_link, ids_on, sign_up, vote, with_server }
 
 with scenarios
@@ -36,5 +40,99 @@ test "faded links fill a page that has too few fresh ones" {
     fresh = add_link(sign_up("bo"), "https://knots.example")
     page = anonymous().get("/front")
     expect ids_on(page) == [fresh, faded] and page.int_at("entries.1.link.score") == 0
+  })
+}
+
+fn asked_again(page: Reply) -> Reply { anonymous().get("/front?at={page.text_at("at")}") }
+
+fn time_of(page: Reply) -> Moment { time.parse(page.text_at("at")) else panic("`at` is a time") }
+
+test "links age while nobody writes" {
+  with_server(() => {
+    _ = add_link(sign_up("ann"), "https://kites.example")
+    wait(day + 5s)
+    expect anonymous().get("/front").int_at("entries.0.link.score") == 2500
+  })
+}
+
+test "a past page is the same after later votes, later links and a power loss" {
+  with_server(() => {
+    (ann, bo) = (sign_up("ann"), sign_up("bo"))
+    (kites, knots) =
+      (add_link(ann, "https://kites.example"), add_link(ann, "https://knots.example"))
+    page = anonymous().get("/front")
+
+    _ = vote(bo, kites)
+    _ = ann.delete("/links/{knots}/vote")
+    boats = add_link(bo, "https://boats.example")
+    wait(hour)
+    power_loss()
+    start([])
+    expect ids_on(anonymous().get("/front")) == [kites, boats, knots]
+    expect asked_again(page).body == page.body
+
+    // Nobody asked for these two at the time.
+    expect ids_on(anonymous().get("/front?at={time_of(page) + 30m}")) == [kites, boats, knots]
+    expect ids_on(anonymous().get("/front?at=0001-01-01T00:00:00Z")).is_empty()
+  })
+}
+
+test "setting the machine's clock back doesn't change a past page" {
+  with_server(() => {
+    (id, bo) = (add_link(sign_up("ann"), "https://kites.example"), sign_up("bo"))
+    wait(hour * 2)
+    page = anonymous().get("/front")
+    move_clock(-1h)
+    expect vote(bo, id).int_at("votes") == 2
+    expect anonymous().get("/front").int_at("entries.0.link.votes") == 2
+    expect asked_again(page).body == page.body
+  })
+}
+
+test "whatever fails, a page that's read during votes never changes" {
+  with_server(() => {
+    id = add_link(sign_up("ann"), "https://kites.example")
+    voters = [sign_up("bo"), sign_up("cy")]
+    replies = simulate(() => tasks.map_index(2, i => {
+      _ = vote(voters[i], id)
+      anonymous().get("/front")
+    }))
+
+    for voter in voters { expect vote(voter, id).status() == 200 }
+    for page in replies {
+      if page.end is :status(200) { expect asked_again(page).body == page.body }
+    }
+  })
+}
+
+test "a time that has just passed waits for a slow vote from before it" {
+  with_server(() => {
+    (id, bo) = (add_link(sign_up("ann"), "https://kites.example"), sign_up("bo"))
+    set_disk_fault(:slow(300ms))
+    at = time_of(anonymous().get("/front")) + 100ms
+    replies =
+      tasks.map_index(2, i => if i == 0 { vote(bo, id) } else { anonymous().get("/front?at={at}") })
+    expect replies[1].int_at("entries.0.link.votes") == 2
+    wait(5s)
+    expect asked_again(replies[1]).body == replies[1].body
+  })
+}
+
+test "the last page that was saved is served while the disk is full" {
+  with_server(() => {
+    id = add_link(sign_up("ann"), "https://kites.example")
+    set_disk_fault(:full)
+    wait(10s)
+    page = anonymous().get("/front")
+    expect ids_on(page) == [id]
+    expect anonymous().get("/front?at={time_of(page) + 5s}").status() == 503
+    set_disk_fault(:ok)
+  })
+}
+
+test "a time that's in the future or malformed is refused" {
+  with_server(() => {
+    expect anonymous().get("/front?at=9999-01-01T00:00:00Z").text_at("error") == "future"
+    expect anonymous().get("/front?at=yesterday").status() == 400
   })
 }

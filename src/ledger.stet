@@ -51,7 +51,7 @@ pub fn Ledger.standing_at(self, id: Str, at: Moment) -> Standing? {
   @history.all().under(id).through((id, at)).reversed().limit(1).values().first()
 }
 
-pub fn Ledger.standing(self, id: Str) -> Standing {
+fn Ledger.standing(self, id: Str) -> Standing {
   @standing_at(id, @now) else panic("a link has a standing from the time that it's submitted")
 }
 
@@ -70,6 +70,8 @@ pub fn Ledger.candidates(self, since: Moment, at: Moment) -> List<Candidate> {
 pub fn Ledger.has_links_before(self, time: Moment) -> Bool {
   @history.all_by(it => it.starts).before(time).limit(1).count() > 0
 }
+
+pub fn Ledger.catch_up(edit self, tx: Tx) { @now = max(@now, tx.now) }
 
 // The time that a change in `tx` is recorded at.
 fn Ledger.next_time(self, tx: Tx) -> Moment {

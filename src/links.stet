@@ -27,9 +27,11 @@ pub data LinkView is Json {
   score: Int,
 }
 
-pub fn view_of(ledger: Ledger, id: Str) -> LinkView {
+pub fn view_of(ledger: Ledger, id: Str) -> LinkView { view_at(ledger, id, ledger.now) }
+
+pub fn view_at(ledger: Ledger, id: Str, at: Moment) -> LinkView {
   Link { address, title, submitted_by, submitted_at } = error.found(ledger.link(id))
-  standing = ledger.standing(id)
+  standing = error.found(ledger.standing_at(id, at))
   LinkView {
     id,
     url: address.url,
@@ -38,7 +40,7 @@ pub fn view_of(ledger: Ledger, id: Str) -> LinkView {
     submitted_by,
     submitted_at,
     votes: standing.votes,
-    score: standing.score(ledger.now),
+    score: standing.score(at),
   }
 }
 

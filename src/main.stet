@@ -12,11 +12,13 @@ import ./accounts
 import ./front
 import ./links
 import ./state { database }
+import ./timekeeper
 
 fn add_routes(edit router: http.Router<Text>) {
   accounts.add_routes(edit router)
   links.add_routes(edit router)
   front.add_routes(edit router)
+  timekeeper.add_task(edit router)
   router.health("/healthz", () => true)
 }
 
