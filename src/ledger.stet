@@ -1,5 +1,5 @@
-// The public record of links and votes. Its tables are private, so every change to them is made
-// here.
+// The public record of links, votes and moderation. Its tables are private, so every change to
+// them is made here.
 //
 // The ledger has its own clock, which follows the machine's but never goes back. Each change to a
 // link moves that clock on, and adds the link's new standing to the history at the new time. So
@@ -7,9 +7,10 @@
 import error
 import server/saved_state { Tx }
 import server/store
+import ./access
 import ./address { Address }
 import ./ranking { Candidate }
-import ./score { Standing }
+import ./score { Penalty, Standing }
 
 // A link is as its first submission made it.
 pub data Link { address: Address, title: Text, submitted_by: Text, submitted_at: Moment }
@@ -61,7 +62,13 @@ pub fn Ledger.candidates(self, since: Moment, at: Moment) -> List<Candidate> {
   for (id, _) in @history.all_by(it => it.starts).from(since).through(at).keys() {
     standing = @standing_at(id, at) else panic("the link had started by then")
     site = @links.read(id, link => link.address.site) else panic("a link is never removed")
-    found.push(Candidate { id, site, score: standing.score(at), aged_from: standing.aged_from })
+    found.push(Candidate {
+      id,
+      site,
+      score: standing.score(at),
+      aged_from: standing.aged_from,
+      is_buried: standing.is_buried(),
+    })
   }
 
   found
@@ -119,6 +126,13 @@ pub fn Ledger.withdraw_vote(edit self, tx: Tx, id: Str) {
   @record(tx, id, @standing(id))
 }
 
+// Replaces the link's penalty, or lifts it.
+pub fn Ledger.set_penalty(edit self, tx: Tx, id: Str, penalty: Penalty?) {
+  if not @links.has(id) { fail error.not_found() }
+  standing = @standing(id)
+  if standing.penalty != penalty { @record(tx, id, Standing { ..standing, penalty }) }
+}
+
 pub fn Ledger.check_rules(self, before: Ledger, edit tx: Tx) {
   Ledger { now, links, votes, history } = self  // A new table won't compile until it's listed here.
 
@@ -143,4 +157,12 @@ pub fn Ledger.check_rules(self, before: Ledger, edit tx: Tx) {
     })
 
   tx.guard_rule("a link's votes are the number of members who vote for it", votes_add_up)
+
+  only_moderators = access.is_moderator(tx)
+    or history.all_changes(before.history, ((id, at), _, row) => {
+      earlier = before.standing_at(id, before.now) else Standing { votes: 0, aged_from: at }
+      row is some(standing) and standing == Standing { ..earlier, votes: standing.votes }
+    })
+
+  tx.guard_rule("only a moderator can change more of a link than its votes", only_moderators)
 }

@@ -48,3 +48,8 @@ test "a link's votes are the number of members who vote for it" {
     ledger.history.insert(("kites", ledger.now), Standing { ..ledger.standing("kites"), votes: 2 })
   })
 }
+
+test "only a moderator can penalize a link" {
+  penalty = Penalty { percent: 50, reason: "Off topic", by: "bo" }
+  expect breaks("moderator", (ledger, tx) => ledger.set_penalty(tx, "kites", penalty))
+}

@@ -6,6 +6,7 @@ import server/verbs { Verbs }
 import ./accounts
 import ./address
 import ./ledger { Ledger, Link, Submission }
+import ./score { Penalty }
 import ./state { database }
 import ./words { Line }
 
@@ -24,6 +25,7 @@ pub data LinkView is Json {
   submitted_by: Text,
   submitted_at: Moment,
   votes: Int,
+  penalty: Penalty?,
   score: Int,
 }
 
@@ -40,6 +42,7 @@ pub fn view_at(ledger: Ledger, id: Str, at: Moment) -> LinkView {
     submitted_by,
     submitted_at,
     votes: standing.votes,
+    penalty: standing.penalty,
     score: standing.score(at),
   }
 }

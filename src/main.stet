@@ -8,9 +8,11 @@ import server/config
 import server/http
 import server/members
 import server/saved_state
+import ./access
 import ./accounts
 import ./front
 import ./links
+import ./moderation
 import ./state { database }
 import ./timekeeper
 
@@ -18,6 +20,7 @@ fn add_routes(edit router: http.Router<Text>) {
   accounts.add_routes(edit router)
   links.add_routes(edit router)
   front.add_routes(edit router)
+  moderation.add_routes(edit router)
   timekeeper.add_task(edit router)
   router.health("/healthz", () => true)
 }
@@ -33,13 +36,16 @@ pub fn main() {
   port = settings.port("PORT") else 8080
 
   http_config = http.Config {
+    staff_role: access.moderator,
     max_body: 16_384,
-    logged_params: ["id"],  // The log shows each write's :id, so it mustn't be a secret.
+    logged_params: ["id", "name"],  // The log shows these parts of a write's path.
   }
 
   // Check the settings first, since opening the data may upgrade it, and that can't be undone.
   http_config.validate(host)
   with saved_state.Store = database.open() {
+    members.add_admin_from_env("ADMIN_NAME", "ADMIN_PASSWORD", database, role: access.admin)
+
     // Up to four cores serve requests. They share what's provided above, and each has its own
     // copy of anything that's created inside this call.
     cores.each(config.core_count(port), _ => {

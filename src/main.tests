@@ -10,7 +10,15 @@ fn set_up_member(name: Str) -> Customer {
   (member, spare) = (sign_up(name), log_in(name))
   id = add_link(member, "https://{name}.example/kites")
   _ = vote(member, id)
-  Customer { people: [member], leavers: [(spare, spare.new_request("POST", "/logout", ""))] }
+  admin = log_in("admin")
+  _ = scene.penalize(admin, id, 50)
+  _ = admin.put("/moderators/{name}", "")
+  _ = admin.delete("/moderators/{name}")
+  Customer {
+    people: [member],
+    staff: [admin],
+    leavers: [(spare, spare.new_request("POST", "/logout", ""))],
+  }
 }
 
 test "no sequence of requests breaks a rule or causes a panic" (seed: request_search.Seed) {

@@ -3,15 +3,16 @@
 pub const page_size = 30
 pub const site_limit = 3
 
-pub data Candidate { id: Text, site: Text, score: Size, aged_from: Moment }
+pub data Candidate { id: Text, site: Text, score: Size, aged_from: Moment, is_buried: Bool = false }
 
 // `crowded_above` counts the links that would be above this one but for the limit on a site.
 pub data Entry { link: Candidate, crowded_above: Int }
 
-pub type Absence = site_limit | page_full
+pub type Absence = buried | site_limit | page_full
 
 // Why a link can't be added below `entries`, or none if it can.
 pub fn absence(entries: [Entry], link: Candidate) -> Absence? {
+  if link.is_buried { return :buried }
   if entries.count(entry => entry.link.site == link.site) >= site_limit { return :site_limit }
   if entries.size >= page_size { return :page_full }
   none
@@ -23,6 +24,7 @@ pub fn rank(candidates: [Candidate]) -> List<Entry> {
   for link in candidates.sorted_by(link => (-link.score, -link.aged_from.micros())) {
     match absence(entries, link) {
       none => entries.push(Entry { link, crowded_above })
+      some(:buried) => {}
       some(:site_limit) => crowded_above += 1
       some(:page_full) => break
     }

@@ -3,7 +3,9 @@ import json
 import server/scenarios { Reply, TestClient, anonymous, as_user }
 import ./main
 
-pub fn with_server(scene: fn()) { scenarios.run(main.main, scene) }
+pub fn with_server(scene: fn()) {
+  scenarios.run(main.main, settings: ["ADMIN_NAME=admin", "ADMIN_PASSWORD=admin password"], scene)
+}
 
 pub fn sign_up(name: Str) -> TestClient {
   as_user(name).with_login(anonymous().post("/join", "name={name}&password={name}+password", :form))
@@ -26,4 +28,9 @@ pub fn vote(member: TestClient, id: Str) -> Reply { member.put("/links/{id}/vote
 // The ids of a front page's links, from the top.
 pub fn ids_on(page: Reply) -> List<Text> {
   List.filled_by(page.int_at("entries.size"), i => page.text_at("entries.{i}.link.id"))
+}
+
+pub fn penalize(moderator: TestClient, id: Str, percent: Int) -> Reply {
+  body = json.object().put("percent", percent).put("reason", "Off topic").finish()
+  moderator.put("/links/{id}/penalty", body)
 }

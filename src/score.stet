@@ -1,10 +1,20 @@
-// A link's score, which is its votes times its freshness.
+// A link's score, which is its votes times its freshness, less any penalty.
 //
 // Past pages are worked out again each time that they're asked for, so changing a number here
 // changes them too. A new formula has to apply only from the time that it's released.
 
+import json { Json }
+
+pub type PenaltyPercent = Int where 1 <= it <= 100
+
+// `by` is the moderator's name. The whole of a penalty is public.
+pub data Penalty is Json { percent: PenaltyPercent, reason: Text, by: Text }
+
 // All that can change about a link.
-pub data Standing { votes: Size, aged_from: Moment }
+pub data Standing { votes: Size, aged_from: Moment, penalty: Penalty? = none }
+
+// A buried link stays off the front page, even when there's room for one that scores nothing.
+pub fn Standing.is_buried(self) -> Bool { @penalty?.percent == 100 }
 
 const full_freshness = 10_000
 const minutes_in_day = 1440
@@ -31,7 +41,7 @@ pub fn Standing.score(self, at: Moment) -> Size {
   require at >= @aged_from
   claim 0 <= result <= @votes * 10_000
 
-  @votes * freshness(@age_minutes(at))
+  @votes * freshness(@age_minutes(at)) * (100 - (@penalty?.percent else 0)) / 100
 }
 
 pub proof fn age_never_raises_a_score(standing: Standing, earlier: Moment, later: Moment) {

@@ -20,3 +20,8 @@ test "a score fades with age" {
 test "a link with no votes scores nothing" {
   expect Standing { votes: 0, aged_from: start }.score(start) == 0
 }
+
+test "a penalty takes its share off, rounding the score down" {
+  penalty = Penalty { percent: 33, reason: "Off topic", by: "ann" }
+  expect Standing { votes: 3, aged_from: start, penalty }.score(start + 1m) == 20_071
+}
