@@ -10,7 +10,7 @@ import server/store
 import ./access
 import ./address { Address }
 import ./ranking { Candidate }
-import ./score { Penalty, Standing }
+import ./score { Penalty, SecondChance, Standing }
 
 // A link is as its first submission made it.
 pub data Link { address: Address, title: Text, submitted_by: Text, submitted_at: Moment }
@@ -59,8 +59,9 @@ fn Ledger.standing(self, id: Str) -> Standing {
 // The links as they stood at `at`, leaving out those whose age started before `since`.
 pub fn Ledger.candidates(self, since: Moment, at: Moment) -> List<Candidate> {
   var found = List<Candidate>()
-  for (id, _) in @history.all_by(it => it.starts).from(since).through(at).keys() {
+  for (id, started) in @history.all_by(it => it.starts).from(since).through(at).keys() {
     standing = @standing_at(id, at) else panic("the link had started by then")
+    if standing.aged_from != started { continue }  // It's listed again at its second chance.
     site = @links.read(id, link => link.address.site) else panic("a link is never removed")
     found.push(Candidate {
       id,
@@ -131,6 +132,18 @@ pub fn Ledger.set_penalty(edit self, tx: Tx, id: Str, penalty: Penalty?) {
   if not @links.has(id) { fail error.not_found() }
   standing = @standing(id)
   if standing.penalty != penalty { @record(tx, id, Standing { ..standing, penalty }) }
+}
+
+pub fn Ledger.grant_second_chance(edit self, tx: Tx, id: Str, moderator_name: Str) {
+  if not @links.has(id) { fail error.not_found() }
+  standing = @standing(id)
+  if standing.second_chance is not none {
+    fail error.conflict("the link has had its second chance", code: "already_granted")
+  }
+
+  at = @next_time(tx)
+  second_chance = SecondChance { at, by: moderator_name }
+  @record(tx, id, Standing { ..standing, aged_from: at, second_chance })
 }
 
 pub fn Ledger.check_rules(self, before: Ledger, edit tx: Tx) {

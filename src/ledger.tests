@@ -53,3 +53,7 @@ test "only a moderator can penalize a link" {
   penalty = Penalty { percent: 50, reason: "Off topic", by: "bo" }
   expect breaks("moderator", (ledger, tx) => ledger.set_penalty(tx, "kites", penalty))
 }
+
+test "only a moderator can grant a second chance" {
+  expect breaks("moderator", (ledger, tx) => ledger.grant_second_chance(tx, "kites", "bo"))
+}

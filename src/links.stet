@@ -6,7 +6,7 @@ import server/verbs { Verbs }
 import ./accounts
 import ./address
 import ./ledger { Ledger, Link, Submission }
-import ./score { Penalty }
+import ./score { Penalty, SecondChance }
 import ./state { database }
 import ./words { Line }
 
@@ -26,6 +26,7 @@ pub data LinkView is Json {
   submitted_at: Moment,
   votes: Int,
   penalty: Penalty?,
+  second_chance: SecondChance?,
   score: Int,
 }
 
@@ -43,6 +44,7 @@ pub fn view_at(ledger: Ledger, id: Str, at: Moment) -> LinkView {
     submitted_at,
     votes: standing.votes,
     penalty: standing.penalty,
+    second_chance: standing.second_chance,
     score: standing.score(at),
   }
 }

@@ -16,6 +16,7 @@ pub fn add_routes(edit router: http.Router<Text>) {
   router.write("DELETE /moderators/:name", dismiss)
   router.write("PUT /links/:id/penalty", penalize)
   router.write("DELETE /links/:id/penalty", lift_penalty)
+  router.write("POST /links/:id/second-chance", grant_second_chance)
 }
 
 fn appoint(caller: Staff<Text>, request: Request, name: Str) -> Response {
@@ -48,6 +49,13 @@ fn penalize(caller: Staff<Text>, request: Request, id: Str, sent: SentPenalty) -
 fn lift_penalty(caller: Staff<Text>, request: Request, id: Str) -> Response {
   database.write(request, caller, (state, tx) => {
     state.ledger.set_penalty(tx, id, none)
+    http.json_of(200, links.view_of(state.ledger, id))
+  })
+}
+
+fn grant_second_chance(caller: Staff<Text>, request: Request, id: Str) -> Response {
+  database.write(request, caller, (state, tx) => {
+    state.ledger.grant_second_chance(tx, id, accounts.own_name(tx))
     http.json_of(200, links.view_of(state.ledger, id))
   })
 }

@@ -1,4 +1,5 @@
-import server/scenarios { anonymous }
+import tasks
+import server/scenarios { anonymous, day, wait }
 import ./scene { add_link, ids_on, log_in, sign_up, with_server }
 
 with scenarios
@@ -44,5 +45,36 @@ test "a full penalty keeps a link off the page from then on, even if it's submit
     expect add_link(sign_up("bo"), "http://www.spam.example/") == id
     expect ids_on(anonymous().get("/front")).is_empty()
     expect anonymous().get("/front?at={earlier.text_at("at")}").body == earlier.body
+  })
+}
+
+test "a second chance makes a link new again, and a repeat submission doesn't" {
+  with_server(() => {
+    overlooked = add_link(sign_up("ann"), "https://kites.example")
+    wait(day * each(2, 200))
+    bo = sign_up("bo")
+    newer = add_link(bo, "https://knots.example")
+    _ = add_link(bo, "https://kites.example")
+    earlier = anonymous().get("/front")
+    expect ids_on(earlier) == [newer, overlooked]
+
+    expect bo.post("/links/{overlooked}/second-chance", "").status() == 403
+    granted = log_in("admin").post("/links/{overlooked}/second-chance", "")
+    expect granted.int_at("score") == 20_000 and granted.text_at("second_chance.by") == "admin"
+    expect ids_on(anonymous().get("/front")) == [overlooked, newer]
+    expect anonymous().get("/front?at={earlier.text_at("at")}").body == earlier.body
+  })
+}
+
+test "a link gets one second chance, even if two are granted at once, and keeps its penalty" {
+  with_server(() => {
+    (admin, id) = (log_in("admin"), add_link(sign_up("ann"), "https://kites.example"))
+    _ = scene.penalize(admin, id, 50)
+    statuses = simulate(only: [], () => {
+      tasks.map_index(2, _ => admin.post("/links/{id}/second-chance", "").status())
+    })
+
+    expect statuses.sorted() == [200, 409]
+    expect anonymous().get("/links/{id}").int_at("score") == 5000
   })
 }

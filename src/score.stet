@@ -10,8 +10,16 @@ pub type PenaltyPercent = Int where 1 <= it <= 100
 // `by` is the moderator's name. The whole of a penalty is public.
 pub data Penalty is Json { percent: PenaltyPercent, reason: Text, by: Text }
 
+// A second chance starts a link's age again. `by` is the moderator's name.
+pub data SecondChance is Json { at: Moment, by: Text }
+
 // All that can change about a link.
-pub data Standing { votes: Size, aged_from: Moment, penalty: Penalty? = none }
+pub data Standing {
+  votes: Size,
+  aged_from: Moment,
+  penalty: Penalty? = none,
+  second_chance: SecondChance? = none,
+}
 
 // A buried link stays off the front page, even when there's room for one that scores nothing.
 pub fn Standing.is_buried(self) -> Bool { @penalty?.percent == 100 }
