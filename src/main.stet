@@ -7,19 +7,24 @@ import server/auth
 import server/config
 import server/http
 import server/members
+import server/private_rows
 import server/saved_state
 import ./access
 import ./accounts
 import ./front
+import ./hidden_sites
 import ./links
 import ./moderation
 import ./state { database }
 import ./timekeeper
 
+claim never uses private_rows.read_as except [access.sites_hidden_by]
+
 fn add_routes(edit router: http.Router<Text>) {
   accounts.add_routes(edit router)
   links.add_routes(edit router)
   front.add_routes(edit router)
+  hidden_sites.add_routes(edit router)
   moderation.add_routes(edit router)
   timekeeper.add_task(edit router)
   router.health("/healthz", () => true)

@@ -10,17 +10,33 @@ fn set_up_member(name: Str) -> Customer {
   (member, spare) = (sign_up(name), log_in(name))
   id = add_link(member, "https://{name}.example/kites")
   _ = vote(member, id)
+  _ = member.put("/hidden-sites/{name}-dislikes.example", "")
+
   admin = log_in("admin")
+  overlooked = add_link(member, "https://{name}.example/knots")
+  _ = admin.post("/links/{overlooked}/second-chance", "")
   _ = scene.penalize(admin, id, 50)
   _ = admin.put("/moderators/{name}", "")
   _ = admin.delete("/moderators/{name}")
   Customer {
     people: [member],
     staff: [admin],
+    staff_only: ["/moderators/*", "/links/:id/penalty", "/links/:id/second-chance"],
     leavers: [(spare, spare.new_request("POST", "/logout", ""))],
   }
 }
 
 test "no sequence of requests breaks a rule or causes a panic" (seed: request_search.Seed) {
   request_search.run(with_server, seed, set_up_member)
+}
+
+// Links are public, and any member may vote for one.
+test "members' hidden sites are kept apart, and only staff can moderate" {
+  set_time_limit(5m)
+  access_test.run(with_server, set_up_member, [
+    :shared("/front"),
+    :shared("/links"),
+    :shared("/links/:id"),
+    :shared("/links/:id/vote"),
+  ])
 }

@@ -1,0 +1,63 @@
+import server/scenarios { anonymous }
+import server/two_worlds
+import ./scene { add_link, ids_on, sign_up, with_server }
+
+with scenarios
+
+test "a hidden site is left off that member's pages, past ones too, until it's unhidden" {
+  with_server(() => {
+    (ann, bo) = (sign_up("ann"), sign_up("bo"))
+    knots = add_link(ann, "https://knots.example")
+    kites = add_link(ann, "https://blog.kites.example/a")
+    earlier = anonymous().get("/front").text_at("at")
+
+    for _ in 0..2 {
+      expect bo.put("/hidden-sites/WWW.Kites.example.", "").status() == 204
+    }
+
+    expect bo.get("/hidden-sites").json_at("sites") == `["kites.example"]`
+    expect ids_on(bo.get("/front")) == [knots] and ids_on(bo.get("/front?at={earlier}")) == [knots]
+    expect ids_on(ann.get("/front")) == [kites, knots]
+
+    expect bo.delete("/hidden-sites/kites.example").status() == 204
+    expect ids_on(bo.get("/front")) == [kites, knots]
+  })
+}
+
+test "hiding a site makes room for other links" {
+  with_server(() => {
+    ann = sign_up("ann")
+    ids = List.filled_by(31, i => add_link(ann, "https://site{i}.example"))
+    _ = ann.put("/hidden-sites/site30.example", "")
+    expect ids_on(ann.get("/front")) == ids[..30].reversed()
+  })
+}
+
+test "a member hides at most 1,000 sites, and only real host names" {
+  with_server(() => {
+    ann = sign_up("ann")
+    expect ann.put("/hidden-sites/not%20a%20host", "").status() == 400
+    for i in 0..1000 {
+      expect ann.put("/hidden-sites/site{i}.example", "").status() == 204
+    }
+
+    expect ann.put("/hidden-sites/extra.example", "").text_at("error") == "too_many_sites"
+  })
+}
+
+test "nobody else can tell what Ann hides" {
+  two_worlds.run(with_server, worlds => {
+    (ann, bo) = (sign_up("ann"), sign_up("bo"))
+    (admin, id) = (scene.log_in("admin"), add_link(bo, "https://kites.example"))
+    _ = worlds.secretly(
+      owner: ann,
+      outsiders: [bo, admin, anonymous()],
+      () => ann.put("/hidden-sites/kites.example", ""),
+    )
+
+    _ = admin.post("/links/{id}/second-chance", "")
+    _ = admin.delete("/links/{id}/penalty")
+    _ = admin.put("/moderators/ann", "")
+    _ = admin.delete("/moderators/ann")
+  })
+}

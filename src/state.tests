@@ -1,0 +1,13 @@
+// Returns whether the rules let Ann save a row of hidden sites with this key and owner.
+fn ann_may_save(key: Str, owner: Str) -> Bool {
+  var after = State {}, tx = saved_state.fake_tx("ann", Moment.epoch())
+  after.hidden_sites.put(key, Private(owner, HiddenSites { sites: Set<Text>() }))
+  saved_state.run_rules(State {}, after, edit tx)
+  tx.broken_rule is none
+}
+
+test "a member can change only their own hidden sites" {
+  expect ann_may_save("ann", "ann")
+  expect not ann_may_save("bo", each("ann", "bo"))
+  expect not ann_may_save("ann", "bo")
+}
