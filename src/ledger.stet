@@ -56,20 +56,26 @@ fn Ledger.standing(self, id: Str) -> Standing {
   @standing_at(id, @now) else panic("a link has a standing from the time that it's submitted")
 }
 
+// Returns none if there was no such link at that time.
+pub fn Ledger.candidate(self, id: Str, at: Moment) -> Candidate? {
+  standing = try @standing_at(id, at)
+  Candidate {
+    id,
+    site: @links.read(id, link => link.address.site) else panic("a link is never removed"),
+    score: standing.score(at),
+    aged_from: standing.aged_from,
+    is_buried: standing.is_buried(),
+  }
+}
+
 // The links as they stood at `at`, leaving out those whose age started before `since`.
 pub fn Ledger.candidates(self, since: Moment, at: Moment) -> List<Candidate> {
   var found = List<Candidate>()
   for (id, started) in @history.all_by(it => it.starts).from(since).through(at).keys() {
-    standing = @standing_at(id, at) else panic("the link had started by then")
-    if standing.aged_from != started { continue }  // It's listed again at its second chance.
-    site = @links.read(id, link => link.address.site) else panic("a link is never removed")
-    found.push(Candidate {
-      id,
-      site,
-      score: standing.score(at),
-      aged_from: standing.aged_from,
-      is_buried: standing.is_buried(),
-    })
+    link = @candidate(id, at) else panic("the link had started by then")
+
+    // A link that has had a second chance has two starts, and only the later one counts.
+    if link.aged_from == started { found.push(link) }
   }
 
   found

@@ -25,6 +25,8 @@ pub data LinkView is Json {
   submitted_by: Text,
   submitted_at: Moment,
   votes: Int,
+  age_minutes: Int,
+  freshness: Int,
   penalty: Penalty?,
   second_chance: SecondChance?,
   score: Int,
@@ -43,6 +45,8 @@ pub fn view_at(ledger: Ledger, id: Str, at: Moment) -> LinkView {
     submitted_by,
     submitted_at,
     votes: standing.votes,
+    age_minutes: standing.age_minutes(at),
+    freshness: score.freshness(standing.age_minutes(at)),
     penalty: standing.penalty,
     second_chance: standing.second_chance,
     score: standing.score(at),

@@ -34,7 +34,7 @@ test "no sequence of requests breaks a rule or causes a panic" (seed: request_se
 test "members' hidden sites are kept apart, and only staff can moderate" {
   set_time_limit(5m)
   access_test.run(with_server, set_up_member, [
-    :shared("/front"),
+    :shared("/front/*"),
     :shared("/links"),
     :shared("/links/:id"),
     :shared("/links/:id/vote"),

@@ -1,0 +1,64 @@
+import json
+import server/scenarios { Reply, anonymous, day, wait }
+import ./scene { add_link, log_in, penalize, sign_up, vote, with_server }
+
+with scenarios
+
+fn reasons_in(reply: Reply, path: Str = "reasons") -> List<Text> {
+  json.decode<List<Text>>(reply.json_at(path))
+}
+
+test "each position comes with its reasons" {
+  with_server(() => {
+    (admin, ann) = (log_in("admin"), sign_up("ann"))
+    knots = add_link(ann, "https://knots.example")
+    _ = vote(admin, knots)
+    _ = penalize(admin, knots, 10)
+    wait(day + 5s)
+    kites = List.filled_by(5, i => add_link(ann, "https://kites.example/{i}"))
+    _ = admin.post("/links/{kites[0]}/second-chance", "")
+    _ = add_link(ann, "https://boats.example")
+    _ = ann.put("/hidden-sites/boats.example", "")
+
+    page = ann.get("/front")
+    expect reasons_in(page, "entries.0.reasons") == [
+      "It has 1 vote.",
+      "admin gave it a second chance 0 minutes ago, so each vote is worth 10000.",
+      "Its score of 10000 is the best of the links that can be shown.",
+      "It moved up past 1 link from sites that you hide.",
+    ]
+
+    expect reasons_in(page, "entries.1.reasons")
+      .has("Its score of 10000 ties with the link above, which is newer.")
+    expect reasons_in(page, "entries.3.reasons") == [
+      "It has 2 votes.",
+      "It was submitted 24 hours ago, so each vote is worth 2500.",
+      "admin took 10% off its score: Off topic",
+      "Its score of 4500 is less than the 10000 of the link above.",
+      "It moved up past 1 link from sites that you hide.",
+      "It moved up past 2 links from sites that already have 3 on the page.",
+    ]
+
+    alone = ann.get("/front/{knots}")
+    expect alone.int_at("position") == 4
+      and reasons_in(alone) == reasons_in(page, "entries.3.reasons")
+  })
+}
+
+test "a link that's off the page says why, now or at an earlier time" {
+  with_server(() => {
+    ann = sign_up("ann")
+    kites = List.filled_by(4, i => add_link(ann, "https://kites.example/{i}"))
+    earlier = anonymous().get("/front").text_at("at")
+    others = List.filled_by(30, i => add_link(ann, "https://site{i}.example"))
+    _ = penalize(log_in("admin"), kites[1], 100)
+    _ = ann.put("/hidden-sites/site5.example", "")
+
+    expect ann.get("/front/{kites[0]}?at={earlier}").text_at("left_out") == "site_limit"
+    expect ann.get("/front/{kites[0]}").text_at("left_out") == "page_full"
+    expect ann.get("/front/{kites[1]}?at={earlier}").int_at("position") == 3
+    expect ann.get("/front/{kites[1]}").text_at("left_out") == "buried"
+    expect reasons_in(ann.get("/front/{others[5]}")).last() == "You hide site5.example."
+    expect ann.get("/front/{others[5]}?at={earlier}").status() == 404
+  })
+}
