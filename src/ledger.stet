@@ -47,6 +47,11 @@ pub fn Ledger.empty() -> Ledger { Ledger {} }
 
 pub fn Ledger.link(self, id: Str) -> Link? { @links.get(id) }
 
+// Ids sort in the order that they were made.
+pub fn Ledger.newest_ids(self, cursor: Str, limit: Int) -> store.Page<Text> {
+  @links.all().reversed().page<Text>(cursor, limit, (id, _) => id)
+}
+
 // Returns none if there was no such link at that time.
 pub fn Ledger.standing_at(self, id: Str, at: Moment) -> Standing? {
   @history.all().under(id).through((id, at)).reversed().limit(1).values().first()

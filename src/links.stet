@@ -12,6 +12,7 @@ import ./words { Line }
 
 pub fn add_routes(edit router: http.Router<Text>) {
   router.write("POST /links", submit)
+  router.read("GET /links", list_newest)
   router.read("GET /links/:id", show)
   router.write("PUT /links/:id/vote", vote)
   router.write("DELETE /links/:id/vote", withdraw_vote)
@@ -74,6 +75,19 @@ fn submit(caller: SignedIn<Text>, request: Request, sent: SentLink) -> Response 
 
     id = state.ledger.submit(tx, new_id, submission)
     http.json_of(if id == new_id { 201 } else { 200 }, view_of(state.ledger, id))
+  })
+}
+
+type PageSize = Int where 1 <= it <= 200
+data Wanted is http.Query { from: Text = "", limit: PageSize = 50 }
+data LinksView is Json { links: List<LinkView>, next: Text? }
+
+// This is where members find links that haven't reached the front page, and moderators find those
+// that were overlooked. So it leaves nothing out.
+fn list_newest(_: Anyone, request: Request, wanted: Wanted) -> LinksView {
+  database.read(request, state => {
+    page = state.ledger.newest_ids(wanted.from, wanted.limit)
+    LinksView { links: page.items.map(id => view_of(state.ledger, id)), next: page.next }
   })
 }
 

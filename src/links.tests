@@ -86,3 +86,16 @@ test "whatever fails, an acknowledged vote is kept and a retry doesn't count twi
     expect anonymous().get("/links/{id}").int_at("votes") == 3
   })
 }
+
+test "every link is listed, newest first, a page at a time" {
+  with_server(() => {
+    ann = sign_up("ann")
+    ids = List.filled_by(3, i => add_link(ann, "https://kites.example/{i}"))
+    first = anonymous().get("/links?limit=2")
+    expect [first.text_at("links.0.id"), first.text_at("links.1.id")] == [ids[2], ids[1]]
+
+    second = anonymous().get("/links?limit=2&from={first.text_at("next")}")
+    expect second.int_at("links.size") == 1 and second.text_at("links.0.id") == ids[0]
+    expect not second.contains(`"next"`)
+  })
+}
