@@ -2,6 +2,7 @@
 import error
 import json { Json }
 import server/http { Anyone, Request, Response, SignedIn }
+import server/rate
 import server/verbs { Verbs }
 import ./accounts
 import ./address
@@ -17,6 +18,9 @@ pub fn add_routes(edit router: http.Router<Text>) {
   router.write("PUT /links/:id/vote", vote)
   router.write("DELETE /links/:id/vote", withdraw_vote)
 }
+
+// Every submission, vote and withdrawal can add to the history, which is kept for good.
+const daily_quota = rate.Rate { name: "submissions_and_votes", n: 1000, per: 24h }
 
 pub data LinkView is Json {
   id: Text,
@@ -65,6 +69,7 @@ fn submit(caller: SignedIn<Text>, request: Request, sent: SentLink) -> Response 
     "must be an http or https address, with an ASCII host and no user name",
   )
 
+  rate.enforce(daily_quota, caller.id)
   database.write(request, caller, (state, tx) => {
     new_id = tx.new_id()
     submission = Submission {
@@ -94,6 +99,7 @@ fn list_newest(_: Anyone, request: Request, wanted: Wanted) -> LinksView {
 fn show(_: Anyone, id: Str) -> LinkView { view_of(database.state().ledger, id) }
 
 fn vote(caller: SignedIn<Text>, request: Request, id: Str) -> Response {
+  rate.enforce(daily_quota, caller.id)
   database.write(request, caller, (state, tx) => {
     state.ledger.vote(tx, id)
     http.json_of(200, view_of(state.ledger, id))
@@ -101,6 +107,7 @@ fn vote(caller: SignedIn<Text>, request: Request, id: Str) -> Response {
 }
 
 fn withdraw_vote(caller: SignedIn<Text>, request: Request, id: Str) -> Response {
+  rate.enforce(daily_quota, caller.id)
   database.write(request, caller, (state, tx) => {
     state.ledger.withdraw_vote(tx, id)
     http.json_of(200, view_of(state.ledger, id))

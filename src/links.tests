@@ -1,5 +1,5 @@
 import tasks
-import server/scenarios { anonymous }
+import server/scenarios { anonymous, wait }
 import ./scene { add_link, sign_up, with_server }
 
 with scenarios
@@ -97,5 +97,18 @@ test "every link is listed, newest first, a page at a time" {
     second = anonymous().get("/links?limit=2&from={first.text_at("next")}")
     expect second.int_at("links.size") == 1 and second.text_at("links.0.id") == ids[0]
     expect not second.contains(`"next"`)
+  })
+}
+
+test "a member has 1,000 submissions, votes and withdrawals a day" {
+  with_server(() => {
+    ann = sign_up("ann")
+    id = add_link(ann, spellings[0])
+    for _ in 0..999 { expect ann.delete("/links/{id}/vote").status() == 200 }
+    expect scene.vote(ann, id).status() == 429 and scene.submit(ann, spellings[1]).status() == 429
+    expect scene.vote(sign_up("bo"), id).status() == 200
+
+    wait(25h)
+    expect scene.vote(ann, id).status() == 200
   })
 }
