@@ -1,8 +1,13 @@
+import random
 import tasks
 import time
+import server/saved_state
 import server/scenarios {
   Reply, anonymous, day, hour, move_clock, power_loss, set_disk_fault, start, wait,
 }
+import ./address
+import ./ledger { Submission }
+import ./model { Action, Event }
 import ./scene { add_link, ids_on, sign_up, vote, with_server }
 
 with scenarios
@@ -135,4 +140,69 @@ test "a time that's in the future or malformed is refused" {
     expect anonymous().get("/front?at=9999-01-01T00:00:00Z").text_at("error") == "future"
     expect anonymous().get("/front?at=yesterday").status() == 400
   })
+}
+
+// Returns the event as it was logged, at the time that the ledger gave it.
+fn do_something(edit ledger: Ledger, edit rng: random.Rng, now: Moment) -> Event {
+  // There are more links than fit on a page, and more from each site than may be on it.
+  (member, number) = ("member {rng.below(4)}", rng.below(60))
+  (id, site) = ("link {number}", "site{number % 12}.example")
+  actions: List<Action> = [
+    :submit,
+    :submit,
+    :submit,
+    :vote,
+    :vote,
+    :withdraw,
+    :second_chance,
+    :penalize(25 * rng.below(5)),
+  ]
+  action = actions[rng.below(actions.size)]
+
+  tx = saved_state.fake_tx(member, now)
+  ledger.catch_up(tx)
+  {
+    match action {
+      :submit => {
+        written = if rng.below(2) == 0 {
+          "https://{site}/{number}"
+        } else {
+          "http://www.{site}/{number}/?utm_id=1"
+        }
+
+        tidied = address.tidy(written) else panic("it's a valid address")
+        _ = ledger.submit(tx, id, Submission { address: tidied, title: id, member_name: member })
+      }
+      :vote => ledger.vote(tx, id)
+      :withdraw => ledger.withdraw_vote(tx, id)
+      :second_chance => ledger.grant_second_chance(tx, id, member)
+      :penalize(0) => ledger.set_penalty(tx, id, none)
+      :penalize(percent) =>
+        ledger.set_penalty(tx, id, score.Penalty { percent, reason: "", by: member })
+    }
+  } catch error.Error { status: 404 | 409, .. } {}
+
+  Event { at: ledger.now, member, link: id, site, action }
+}
+
+fn scored(ledger: Ledger, at: Moment, hidden: [Text]) -> List<(Text, Int)> {
+  entries_at(ledger, at, Set.of(hidden)).map(entry => (entry.link.id, Int(entry.link.score)))
+}
+
+test "every page agrees with the model, at the time and ever after" (seed: u32) {
+  var rng = random.new(seed), ledger = Ledger.empty(), now = Moment.from_seconds(1_800_000_000)
+  var log = List<Event>(), seen = List<(Moment, List<(Text, Int)>)>()
+  gaps = [0s, 0s, -1h, 1m, 5h, day * (1 + rng.below(40))]
+  for step in 0..250 {
+    now += gaps[rng.below(gaps.size)]
+    log.push(do_something(edit ledger, edit rng, now))
+    if step % 50 == 49 { seen.push((ledger.now, scored(ledger, ledger.now, []))) }
+  }
+
+  for (at, page) in seen {
+    expect scored(ledger, at, []) == page and page == model.page(log, at, [])
+
+    (nearby, hidden) = (at - gaps[rng.below(gaps.size)] - 1us, ["site{rng.below(12)}.example"])
+    expect scored(ledger, nearby, hidden) == model.page(log, nearby, hidden)
+  }
 }

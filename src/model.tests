@@ -1,0 +1,52 @@
+// A slow model of the front page, written from the rules in README.md. It replays a plain log of
+// what was done, and calls none of the program's code.
+
+pub type Action = submit | vote | withdraw | penalize(Int) | second_chance
+pub data Event { at: Moment, member: Text, link: Text, site: Text, action: Action }
+
+data Tally {
+  link: Text,
+  site: Text,
+  since: Moment,
+  voters: Set<Text> = Set(),
+  penalty: Int = 0,
+  had_second_chance: Bool = false,
+}
+
+fn tallies(log: [Event], at: Moment) -> List<Tally> {
+  var all = Map<Text, Tally>()
+  for event in log.filter(event => event.at <= at) {
+    if event.action is :submit and not all.has(event.link) {
+      all[event.link] = Tally { link: event.link, site: event.site, since: event.at }
+    }
+
+    edit tally = all.get(event.link) else continue
+    match event.action {
+      :submit | :vote => _ = tally.voters.add(event.member)
+      :withdraw => tally.voters.retain(voter => voter != event.member)
+      :penalize(percent) => tally.penalty = percent
+      :second_chance => if not tally.had_second_chance {
+        tally.since = event.at
+        tally.had_second_chance = true
+      }
+    }
+  }
+
+  all.values()
+}
+
+fn Tally.score(self, at: Moment) -> Int {
+  span = 1440 + (at - @since).micros() / 60_000_000
+  @voters.size * (10_000 * 1440 * 1440 / (span * span)) * (100 - @penalty) / 100
+}
+
+// Returns each link on the page with its score, from the top.
+pub fn page(log: [Event], at: Moment, hidden: [Text]) -> List<(Text, Int)> {
+  shown = tallies(log, at).filter(tally => tally.penalty < 100 and not hidden.has(tally.site))
+  ordered = shown.sorted_by(tally => (tally.score(at), tally.since)).reversed()
+  allowed = ordered.filter(tally => {
+    ordered.filter(other => other.site == tally.site).first_items(3).has(tally)
+  })
+
+  allowed.first_items(30).map(tally => (tally.link, tally.score(at)))
+}
