@@ -3,32 +3,64 @@
 import exec
 import json { Json }
 import settings
+import tasks
 import unix
 import web
 
 data Login is Json { name: Text, password: Text }
 data Joined is Json { token: Text }
 data Submission is Json { url: Text, title: Text }
-data Link is Json { id: Text, title: Text }
+data Link is Json { id: Text, title: Text, votes: Int }
+data Entry is Json { link: Link, reasons: List<Text> }
+data Page is Json { at: Text, entries: List<Entry> }
 
 // Starts the server, and waits until it says that it's ready.
 fn start() -> exec.Child {
   program = settings.program("PROGRAM") else panic("PROGRAM isn't set")
-  options = exec.Start { output: :pipe, error: :inherit, overrides: exec.any_environment() }
+  options = exec.Start { output: :pipe, overrides: exec.any_environment() }
   :started(server) = exec.start(program, options) else panic("the server didn't start")
   if Exec.stream(server, :output)?.next() is none { panic("the server didn't start") }
   server
 }
 
+fn join(url: Url, name: Str) -> web.Client {
+  var api = web.Client { site: web.site(url) }
+  token =
+    api.post_json<Joined>("/join", json.encode(Login { name, password: "a long password" })).token
+  api.auth = web.bearer_from_secret(copy token, url)
+  api
+}
+
+fn submit(api: web.Client, url: Str, title: Str) -> Link {
+  api.post_json<Link>("/links", json.encode(Submission { url, title }))
+}
+
 fn main() {
   url = settings.url("URL") else panic("URL isn't set")
-  var api = web.Client { site: web.site(url) }, server = start()
-  login = Login { name: "ann", password: "a long password" }
-  token = api.post_json<Joined>("/join", json.encode(login)).token
-  api.auth = web.bearer_from_secret(copy token, url)
-  submission = Submission { url: "https://example.com/", title: "An example" }
-  link = api.post_json<Link>("/links", json.encode(submission))
-  if link.title != submission.title { panic("the link has the wrong title") }
+  var server = start()
+
+  // The longest address and title that are allowed, from characters that grow the most.
+  (longest_url, longest_title) = ("https://example.com/" + "é".repeat(1014), "🪁".repeat(300))
+
+  // Five members, all at once, use up a day's quota. Each submits the longest link too.
+  members = List.filled_by(5, i => join(url, "member{i}"))
+  _ = tasks.map_index(5, i => {
+    for n in 0..998 {
+      _ = submit(members[i], "https://site{n % 50}.example/{i}/{n}", "A title")
+    }
+
+    submit(members[i], longest_url, longest_title)
+  })
+
+  page = members[0].get_json<Page>("/front")
+  if page.entries.size != 30 { panic("the page isn't full") }
+  best = page.entries[0].link
+  if best.title != longest_title or best.votes != 5 { panic("the votes weren't pooled") }
+
+  _ = exec.stop(server, :kill, 0s)
+  server = start()
+  if submit(join(url, "late"), longest_url, "Again").votes != 6 { panic("a vote is lost") }
+  if members[0].get_json<Page>("/front?at={page.at}") != page { panic("a past page has changed") }
 
   // On Windows, :term is a kill.
   stopped = exec.stop(server, :term, 10s)
