@@ -20,16 +20,52 @@ pub fn absence(entries: [Entry], hidden: Set<Text>, link: Candidate) -> Absence?
   none
 }
 
+spec fn ranks_no_lower(a: Candidate, b: Candidate) -> Bool {
+  a.score > b.score or (a.score == b.score and a.aged_from >= b.aged_from)
+}
+
+// The link is on the page, or may not be, or every place that it could take went to a better one.
+spec fn is_treated_fairly(link: Candidate, entries: [Entry], hidden: Set<Text>) -> Bool {
+  entries.any(entry => entry.link == link)
+    or link.is_buried
+    or hidden.has(link.site)
+    or entries.count(entry => entry.link.site == link.site and ranks_no_lower(entry.link, link))
+      >= 3
+    or entries.count(entry => ranks_no_lower(entry.link, link)) >= 30
+}
+
 // The highest score goes first, and the newer link wins a tie.
 pub fn rank(candidates: [Candidate], hidden: Set<Text>) -> List<Entry> {
+  claim result.size <= 30
+  claim every site: Text { result.count(entry => entry.link.site == site) <= 3 }
+  claim every entry in result {
+    candidates.has(entry.link) and not entry.link.is_buried and not hidden.has(entry.link.site)
+  }
+
+  claim every i in 1..result.size { ranks_no_lower(result[i - 1].link, result[i].link) }
+  claim every link in candidates { is_treated_fairly(link, result, hidden) }
+
   var entries = List<Entry>(), hidden_above = 0, crowded_above = 0
-  for link in candidates.sorted_by(link => (-link.score, -link.aged_from.micros())) {
+  ordered = candidates.sorted_by(link => (-link.score, -link.aged_from.micros()))
+  for at, link in ordered {
+    invariant every entry in entries {
+      every i in at..ordered.size { ranks_no_lower(entry.link, ordered[i]) }
+    }
+
+    invariant every i in 0..at { is_treated_fairly(ordered[i], entries, hidden) }
+
     match absence(entries, hidden, link) {
       none => entries.push(Entry { link, hidden_above, crowded_above })
       some(:buried) => {}
       some(:hidden_site) => hidden_above += 1
       some(:site_limit) => crowded_above += 1
-      some(:page_full) => break
+      some(:page_full) => {
+        prove every i in at..ordered.size {
+          entries.count(entry => ranks_no_lower(entry.link, ordered[i])) == entries.size
+        }
+
+        break
+      }
     }
   }
 
