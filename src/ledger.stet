@@ -54,12 +54,48 @@ pub fn Ledger.newest_ids(self, cursor: Str, limit: Int) -> store.Page<Text> {
 
 // Returns none if there was no such link at that time.
 pub fn Ledger.standing_at(self, id: Str, at: Moment) -> Standing? {
-  @history.all().under(id).through((id, at)).reversed().limit(1).values().first()
+  claim (result is none) == every time: Moment {
+    if time <= at { @history.row((id, time)) is none }
+  }
+
+  claim if result is some(standing) {
+    any time: Moment {
+      @is_latest(id, time, at) and @history.row((id, time)) == some(standing)
+    }
+  }
+
+  rows = @history.all().under(id).through((id, at)).reversed().limit(1).to_list()
+  ((_, time), standing) = try rows.first()
+  prove @history.row((id, time)) == some(standing)
+  prove @is_latest(id, time, at)
+  standing
 }
 
-fn Ledger.standing(self, id: Str) -> Standing {
-  @standing_at(id, @now) else panic("a link has a standing from the time that it's submitted")
+// No row of this link's history is later than `time`, up to `at`.
+spec fn Ledger.is_latest(self, id: Str, time: Moment, at: Moment) -> Bool {
+  time <= at and every later: Moment {
+    if time < later <= at { @history.row((id, later)) is none }
+  }
 }
+
+// `check_rules` has every change meet this requirement, for any time that the clock has reached.
+pub proof fn later_changes_leave_a_standing_alone(
+  before: Ledger,
+  after: Ledger,
+  id: Str,
+  at: Moment,
+) {
+  require every time: Moment {
+    if time <= at {
+      after.history.row((id, time)) == before.history.row((id, time))
+    }
+  }
+
+  claim after.standing_at(id, at) == before.standing_at(id, at)
+}
+
+// Fails with 404 if there's no such link.
+fn Ledger.standing(self, id: Str) -> Standing { error.found(@standing_at(id, @now)) }
 
 // Returns none if there was no such link at that time.
 pub fn Ledger.candidate(self, id: Str, at: Moment) -> Candidate? {
@@ -115,6 +151,7 @@ pub fn Ledger.submit(edit self, tx: Tx, new_id: Str, submission: Submission) -> 
     return id
   }
 
+  if @standing_at(new_id, @now) is not none { panic("a new id has no history") }
   submitted_at = @next_time(tx)
   @links.insert(new_id, Link { address, title, submitted_by: member_name, submitted_at })
   @votes.put((new_id, tx.user_id), Vote {})
@@ -124,29 +161,27 @@ pub fn Ledger.submit(edit self, tx: Tx, new_id: Str, submission: Submission) -> 
 
 // Does nothing if the member has already voted for this link.
 pub fn Ledger.vote(edit self, tx: Tx, id: Str) {
-  if not @links.has(id) { fail error.not_found() }
+  standing = @standing(id)
   if @votes.has((id, tx.user_id)) { return }
   @votes.insert((id, tx.user_id), Vote {})
-  @record(tx, id, @standing(id))
+  @record(tx, id, standing)
 }
 
 // Does nothing if the member has no vote on this link.
 pub fn Ledger.withdraw_vote(edit self, tx: Tx, id: Str) {
-  if not @links.has(id) { fail error.not_found() }
+  standing = @standing(id)
   if not @votes.has((id, tx.user_id)) { return }
   @votes.remove((id, tx.user_id))
-  @record(tx, id, @standing(id))
+  @record(tx, id, standing)
 }
 
 // Replaces the link's penalty, or lifts it.
 pub fn Ledger.set_penalty(edit self, tx: Tx, id: Str, penalty: Penalty?) {
-  if not @links.has(id) { fail error.not_found() }
   standing = @standing(id)
   if standing.penalty != penalty { @record(tx, id, Standing { ..standing, penalty }) }
 }
 
 pub fn Ledger.grant_second_chance(edit self, tx: Tx, id: Str, moderator_name: Str) {
-  if not @links.has(id) { fail error.not_found() }
   standing = @standing(id)
   if standing.second_chance is not none {
     fail error.conflict("the link has had its second chance", code: "already_granted")
@@ -160,17 +195,24 @@ pub fn Ledger.grant_second_chance(edit self, tx: Tx, id: Str, moderator_name: St
 pub fn Ledger.check_rules(self, before: Ledger, edit tx: Tx) {
   Ledger { now, links, votes, history } = self  // A new table won't compile until it's listed here.
 
-  tx.guard_rule("the clock never goes back", now >= before.now)
-  tx.guard_rule("a link is never edited or removed", links.all_old_rows(before.links, _ => false))
+  kept_clock = tx.keeps_rule("the clock never goes back", now >= before.now)
+  proved require kept_clock
+
+  kept_links =
+    tx.keeps_rule("a link is never edited or removed", links.all_old_rows(before.links, _ => false))
+  proved require kept_links
 
   past_is_final = history.all_changes(before.history, ((_, at), earlier, _) => {
     earlier is none and before.now < at <= now
   })
 
-  tx.guard_rule("the history is only added to, and never in the past", past_is_final)
+  kept_past_is_final =
+    tx.keeps_rule("the history is only added to, and never in the past", past_is_final)
+  proved require kept_past_is_final
 
   own_votes = votes.all_changes(before.votes, ((_, member), _, _) => member == tx.user_id)
-  tx.guard_rule("a member can change only their own votes", own_votes)
+  kept_own_votes = tx.keeps_rule("a member can change only their own votes", own_votes)
+  proved require kept_own_votes
 
   // A link has at most one row in `votes` for each member, so these are counts of members.
   votes_add_up = votes.all_changes(before.votes, ((id, _), _, _) => {
@@ -180,7 +222,9 @@ pub fn Ledger.check_rules(self, before: Ledger, edit tx: Tx) {
       standing?.votes == votes.count_under(id)
     })
 
-  tx.guard_rule("a link's votes are the number of members who vote for it", votes_add_up)
+  kept_votes_add_up =
+    tx.keeps_rule("a link's votes are the number of members who vote for it", votes_add_up)
+  proved require kept_votes_add_up
 
   only_moderators = access.is_moderator(tx)
     or history.all_changes(before.history, ((id, at), _, row) => {
@@ -188,5 +232,7 @@ pub fn Ledger.check_rules(self, before: Ledger, edit tx: Tx) {
       row is some(standing) and standing == Standing { ..earlier, votes: standing.votes }
     })
 
-  tx.guard_rule("only a moderator can change more of a link than its votes", only_moderators)
+  kept_only_moderators =
+    tx.keeps_rule("only a moderator can change more of a link than its votes", only_moderators)
+  proved require kept_only_moderators
 }

@@ -5,6 +5,9 @@
 
 import json { Json }
 
+// This is more votes than could be stored, and few enough that a score can't overflow.
+pub type Votes = Int where 0 <= it <= 1 << 40
+
 pub type PenaltyPercent = Int where 1 <= it <= 100
 
 // `by` is the moderator's name. The whole of a penalty is public.
@@ -15,7 +18,7 @@ pub data SecondChance is Json { at: Moment, by: Text }
 
 // All that can change about a link.
 pub data Standing {
-  votes: Size,
+  votes: Votes,
   aged_from: Moment,
   penalty: Penalty? = none,
   second_chance: SecondChance? = none,
@@ -56,7 +59,18 @@ pub proof fn age_never_raises_a_score(standing: Standing, earlier: Moment, later
   require standing.aged_from <= earlier <= later
   claim standing.score(later) <= standing.score(earlier)
 
-  freshness_only_falls(standing.age_minutes(earlier), standing.age_minutes(later))
+  (younger, older) = (standing.age_minutes(earlier), standing.age_minutes(later))
+  freshness_only_falls(younger, older)
+  percent_off = standing.penalty?.percent else 0
+  product_grows(standing.votes, standing.votes, freshness(older), freshness(younger), percent_off)
+}
+
+proof fn product_grows(few: Int, many: Int, low: Int, high: Int, percent_off: Int) {
+  require 0 <= few <= many, 0 <= low <= high, 0 <= percent_off <= 100
+  claim few * low * (100 - percent_off) / 100 <= many * high * (100 - percent_off) / 100
+
+  prove few * low <= many * high
+  prove few * low * (100 - percent_off) <= many * high * (100 - percent_off)
 }
 
 proof fn freshness_only_falls(younger: Size, older: Size) {
@@ -79,7 +93,10 @@ pub proof fn a_faded_link_scores_nothing(standing: Standing, at: Moment) {
   claim standing.score(at) == 0
 }
 
-pub proof fn a_vote_never_lowers_a_score(standing: Standing, votes: Size, at: Moment) {
+pub proof fn a_vote_never_lowers_a_score(standing: Standing, votes: Votes, at: Moment) {
   require standing.aged_from <= at, votes >= standing.votes
   claim Standing { ..standing, votes }.score(at) >= standing.score(at)
+
+  worth = freshness(standing.age_minutes(at))
+  product_grows(standing.votes, votes, worth, worth, standing.penalty?.percent else 0)
 }

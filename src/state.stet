@@ -27,6 +27,7 @@ pub State is saved_state.Stored {
       member == tx.user_id and (row is none or row?.owner == member)
     })
 
-    tx.guard_rule("a member can change only their own hidden sites", own_sites)
+    kept_own_sites = tx.keeps_rule("a member can change only their own hidden sites", own_sites)
+    proved require kept_own_sites
   }
 }
