@@ -68,9 +68,6 @@ pub proof fn age_never_raises_a_score(standing: Standing, earlier: Moment, later
 proof fn product_grows(few: Int, many: Int, low: Int, high: Int, percent_off: Int) {
   require 0 <= few <= many, 0 <= low <= high, 0 <= percent_off <= 100
   claim few * low * (100 - percent_off) / 100 <= many * high * (100 - percent_off) / 100
-
-  prove few * low <= many * high
-  prove few * low * (100 - percent_off) <= many * high * (100 - percent_off)
 }
 
 proof fn freshness_only_falls(younger: Size, older: Size) {
@@ -80,7 +77,6 @@ proof fn freshness_only_falls(younger: Size, older: Size) {
   top = full_freshness * minutes_in_day * minutes_in_day
   (short, long) = (minutes_in_day + younger, minutes_in_day + older)
   quotient_falls(top, top, short, long)
-  quotient_falls(top / short, top / long, short, long)
 }
 
 proof fn quotient_falls(large: Int, small: Int, short: Int, long: Int) {
@@ -96,7 +92,4 @@ pub proof fn a_faded_link_scores_nothing(standing: Standing, at: Moment) {
 pub proof fn a_vote_never_lowers_a_score(standing: Standing, votes: Votes, at: Moment) {
   require standing.aged_from <= at, votes >= standing.votes
   claim Standing { ..standing, votes }.score(at) >= standing.score(at)
-
-  worth = freshness(standing.age_minutes(at))
-  product_grows(standing.votes, votes, worth, worth, standing.penalty?.percent else 0)
 }
