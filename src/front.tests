@@ -94,6 +94,24 @@ test "setting the machine's clock back doesn't change a past page" {
   })
 }
 
+test "changes a microsecond apart each have a page of their own, even after a restart" {
+  with_server(() => {
+    (id, voters) =
+      (add_link(sign_up("ann"), "https://kites.example"), [sign_up("bo"), sign_up("cy")])
+    wait(hour * 2)
+    move_clock(-1h)  // The ledger's clock now moves only by a microsecond for each change.
+    pages = voters.map(voter => {
+      _ = vote(voter, id)
+      anonymous().get("/front")
+    })
+
+    expect time_of(pages[1]) - time_of(pages[0]) == 1us
+    power_loss()
+    start([])
+    for page in pages { expect asked_again(page).body == page.body }
+  })
+}
+
 test "whatever fails, a page that's read during votes never changes" {
   with_server(() => {
     id = add_link(sign_up("ann"), "https://kites.example")
