@@ -61,3 +61,13 @@ test "nobody else can tell what Ann hides" {
     _ = admin.delete("/moderators/ann")
   })
 }
+
+test "a reader whose session has ended is told so, and isn't shown their hidden sites" {
+  with_server(() => {
+    ann = sign_up("ann")
+    _ = add_link(ann, "https://kites.example")
+    _ = ann.put("/hidden-sites/kites.example", "")
+    _ = ann.post("/logout", "")
+    expect ann.get("/front").status() == 401
+  })
+}

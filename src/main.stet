@@ -30,8 +30,11 @@ fn add_routes(edit router: http.Router<Text>) {
   router.health("/healthz", () => true)
 }
 
+// A session that has ended gets 401 from the front page too. The library would treat that reader as
+// a guest, who is shown every site.
 fn sign_in(request: http.SignInRequest) -> auth.SignIn<Text> {
-  members.identify_caller(request, database.members())
+  caller = members.identify_caller(request, database.members())
+  if caller is :expired { :bad } else { caller }
 }
 
 // HOSTS lists the names that the server answers to, and DATA is the folder for its data.
