@@ -26,7 +26,7 @@ pub fn wait_until_final(at: Moment) {
   for _ in 0..30 {
     if at <= database.state().ledger.now { return }
     if at > Clock.now() + tick {
-      fail error.with_field(error.bad_request("`at` is in the future", code: "future"), "at")
+      fail error.with_field(error.bad_request("is in the future", code: "future"), "at")
     }
 
     if tasks.sleep(tick / 10) is not :woke { break }
