@@ -23,3 +23,39 @@ The spec leaves these open. Each says what the program does until the owner deci
 6. I never see a site that I've hidden on my front page, and nobody else can see or change what I
    hide.
 7. Only a moderator can penalize a link or give it a second chance.
+
+## Other rules
+**Addresses**
+- An address is http or https, of at most 2,048 bytes, with no user name. A host that isn't ASCII has
+  to be sent in its `xn--` form.
+- These don't make an address different: http or https, `www.`, the host's case or final dot, the
+  usual port, `.` and `..` segments, a final slash or `index.html`, percent escapes, the order of
+  differently named parameters, tracking and session parameters, and a fragment.
+- A fragment that begins with `#/` or `#!` does, since it chooses the page. So does a parameter such
+  as `ref` or `si`, which is only tracking on some sites.
+- No address is ever fetched, so a redirect or a shortened address is a link of its own.
+- A link keeps the first submission's title, and its address less the noise. Neither can be edited,
+  and a link can't be deleted. A title or a reason is one line of at most 300 characters.
+- A site is a registered name with all of its subdomains, so hiding blog.example.com hides all of
+  example.com. Short built-in lists, and not the whole public suffix list, make exceptions for names
+  such as example.co.uk and ann.github.io.
+
+**Pages**
+- A link whose score has faded to 0 is still shown if there's room.
+- Only front pages leave out hidden sites and fully penalized links. `GET /links` has them all.
+- A reader whose session has ended gets 401, and not a guest's page.
+- The current page includes every write that has been acknowledged, and its `at` is up to a second
+  old. Asking for that `at` gives the same page again.
+- An `at` in the last second, or the next, waits until it's final. A later one gets 400. While the
+  disk is full, the last saved page is served, and times after it get 503.
+- If the machine's clock is set back, links stop aging until it has caught up. So a clock that was
+  wrongly far ahead stops them for a long time.
+- Past pages are worked out with today's formula and limits, so a change to those has to keep the
+  old ones for earlier times.
+
+**Members**
+- Who voted is never shown. A link's first submitter is, and so are a moderator's name and reason.
+- A link has one penalty at a time, which lasts through repeat submissions and a second chance.
+- A member has 1,000 submissions, votes and withdrawals in any 24 hours, counted afresh after a
+  restart, and may hide 1,000 sites.
+- Accounts can't be deleted.
