@@ -42,6 +42,11 @@ pub fn rank(candidates: [Candidate], hidden: Set<Text>) -> List<Entry> {
     candidates.has(entry.link) and not entry.link.is_buried and not hidden.has(entry.link.site)
   }
 
+  // No link is repeated.
+  claim every link: Candidate {
+    result.count(entry => entry.link == link) <= candidates.count(other => other == link)
+  }
+
   claim every i in 1..result.size { ranks_no_lower(result[i - 1].link, result[i].link) }
   claim every link in candidates { is_treated_fairly(link, result, hidden) }
 
@@ -50,6 +55,10 @@ pub fn rank(candidates: [Candidate], hidden: Set<Text>) -> List<Entry> {
   for at, link in ordered {
     invariant every entry in entries {
       every i in at..ordered.size { ranks_no_lower(entry.link, ordered[i]) }
+    }
+
+    invariant every one: Candidate {
+      entries.count(entry => entry.link == one) <= ordered[..at].count(other => other == one)
     }
 
     invariant every i in 0..at { is_treated_fairly(ordered[i], entries, hidden) }
