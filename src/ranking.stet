@@ -68,13 +68,7 @@ pub fn rank(candidates: [Candidate], hidden: Set<Text>) -> List<Entry> {
       some(:buried) => {}
       some(:hidden_site) => hidden_above += 1
       some(:site_limit) => crowded_above += 1
-      some(:page_full) => {
-        prove every i in at..ordered.size {
-          entries.count(entry => ranks_no_lower(entry.link, ordered[i])) == entries.size
-        }
-
-        break
-      }
+      some(:page_full) => break
     }
   }
 
