@@ -7,7 +7,7 @@ import server/scenarios {
 }
 import ./address
 import ./ledger { Submission }
-import ./model { Action, Event }
+import ./model { Account, Action, Event }
 import ./scene { add_link, ids_on, sign_up, vote, with_server }
 
 with scenarios
@@ -160,6 +160,33 @@ test "a time that's in the future or malformed is refused" {
   })
 }
 
+test "an explanation of a time that has just passed waits for a slow vote from before it" {
+  with_server(() => {
+    (id, bo) = (add_link(sign_up("ann"), "https://kites.example"), sign_up("bo"))
+    set_disk_fault(:slow(300ms))
+    path = "/front/{id}?at={time_of(anonymous().get("/front")) + 100ms}"
+    replies = tasks.map_index(2, i => if i == 0 { vote(bo, id) } else { anonymous().get(path) })
+    expect replies[1].int_at("link.votes") == 2
+    wait(5s)
+    expect anonymous().get(path).body == replies[1].body
+  })
+}
+
+test "a time that isn't final is never explained" {
+  with_server(() => {
+    id = add_link(sign_up("ann"), "https://kites.example")
+    now = time_of(anonymous().get("/front"))
+    expect anonymous().get("/front/{id}?at={now + 1m}").text_at("error") == "future"
+
+    set_disk_fault(:full)
+    wait(10s)
+    saved = time_of(anonymous().get("/front/{id}"))
+    expect anonymous().get("/front/{id}?at={saved}").status() == 200
+    expect anonymous().get("/front/{id}?at={saved + 1us}").status() == 503
+    set_disk_fault(:ok)
+  })
+}
+
 // Returns the event as it was logged, at the time that the ledger gave it.
 fn do_something(edit ledger: Ledger, edit rng: random.Rng, now: Moment) -> Event {
   // There are more links than fit on a page, and more from each site than may be on it.
@@ -222,5 +249,42 @@ test "every page agrees with the model, at the time and ever after" (seed: u32) 
 
     (nearby, hidden) = (at - gaps[rng.below(gaps.size)] - 1us, ["site{rng.below(12)}.example"])
     expect scored(ledger, nearby, hidden) == model.page(log, nearby, hidden)
+  }
+}
+
+fn account_of(ledger: Ledger, id: Str, at: Moment, hidden: [Text]) -> Account? {
+  Placing { position, left_out, link, .. } = placing_of(
+    ledger,
+    id,
+    at,
+    Set.of(hidden),
+  ) catch error.Error { status: 404, .. } {
+    return none
+  }
+
+  expect (position is none) != (left_out is none)
+  Account {
+    place: if left_out is some(absence) { absence.name } else { "{position else 0}" },
+    votes: link.votes,
+    penalty: link.penalty?.percent else 0,
+    had_second_chance: link.second_chance is not none,
+    age_minutes: link.age_minutes,
+    score: link.score,
+  }
+}
+
+test "every link's explanation at an earlier time agrees with the model" (seed: u32) {
+  var rng = random.new(seed), ledger = Ledger.empty(), now = Moment.from_seconds(1_800_000_000)
+  var log = List<Event>()
+  gaps = [0s, -1h, 1m, 5h, day * (1 + rng.below(10))]
+  for _ in 0..300 {
+    now += gaps[rng.below(gaps.size)]
+    log.push(do_something(edit ledger, edit rng, now))
+  }
+
+  (at, hidden) = (log[100 + rng.below(180)].at, ["site{rng.below(12)}.example"])
+  for number in 0..60 {
+    id = "link {number}"
+    expect account_of(ledger, id, at, hidden) == model.account(log, at, hidden, id)
   }
 }

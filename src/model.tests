@@ -50,3 +50,40 @@ pub fn page(log: [Event], at: Moment, hidden: [Text]) -> List<(Text, Int)> {
 
   allowed.first_items(30).map(tally => (tally.link, tally.score(at)))
 }
+
+// What an explanation says about one link. `place` is its position, or else why it's left out.
+pub data Account {
+  place: Text,
+  votes: Int,
+  penalty: Int,
+  had_second_chance: Bool,
+  age_minutes: Int,
+  score: Int,
+}
+
+// Returns none if the link hadn't been submitted by then.
+pub fn account(log: [Event], at: Moment, hidden: [Text], link: Str) -> Account? {
+  all = tallies(log, at)
+  tally = try all.first_where(tally => tally.link == link)
+  shown = page(log, at, hidden).map(entry => entry.0)
+  place = if shown.find(tally.link) is some(index) {
+    "{index + 1}"
+  } else if tally.penalty == 100 {
+    "buried"
+  } else if hidden.has(tally.site) {
+    "hidden_site"
+  } else if all.count(other => other.site == tally.site and shown.has(other.link)) == 3 {
+    "site_limit"
+  } else {
+    "page_full"
+  }
+
+  Account {
+    place,
+    votes: tally.voters.size,
+    penalty: tally.penalty,
+    had_second_chance: tally.had_second_chance,
+    age_minutes: (at - tally.since) / 1m,
+    score: tally.score(at),
+  }
+}

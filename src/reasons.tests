@@ -1,5 +1,5 @@
 import json
-import server/scenarios { Reply, anonymous, day, wait }
+import server/scenarios { Reply, anonymous, day, power_loss, start, wait }
 import ./scene { add_link, log_in, penalize, sign_up, vote, with_server }
 
 with scenarios
@@ -60,5 +60,36 @@ test "a link that's off the page says why, now or at an earlier time" {
     expect ann.get("/front/{kites[1]}").text_at("left_out") == "buried"
     expect reasons_in(ann.get("/front/{others[5]}")).last() == "You hide site5.example."
     expect ann.get("/front/{others[5]}?at={earlier}").status() == 404
+  })
+}
+
+test "a past explanation is the same after later votes, moderation and a restart" {
+  with_server(() => {
+    (admin, ann) = (log_in("admin"), sign_up("ann"))
+    kites = List.filled_by(4, i => add_link(ann, "https://kites.example/{i}"))
+    (buried, hidden) = (add_link(ann, "https://spam.example"), add_link(ann, "https://ads.example"))
+    _ = penalize(admin, buried, 100)
+    _ = ann.put("/hidden-sites/ads.example", "")
+    others = List.filled_by(28, i => add_link(ann, "https://site{i}.example"))
+    for id in kites[1..] { _ = vote(admin, id) }
+
+    ids = [kites[3], kites[0], buried, hidden, others[0]]
+    replies = ids.map(id => ann.get("/front/{id}"))
+    expect replies[0].int_at("position") == 1
+    expect replies[1..].map(reply => reply.text_at("left_out"))
+      == ["site_limit", "buried", "hidden_site", "page_full"]
+
+    wait(day)
+    for id in ids {
+      expect ann.delete("/links/{id}/vote").status() == 200
+      expect penalize(admin, id, 40).status() == 200
+      expect admin.post("/links/{id}/second-chance", "").status() == 200
+    }
+
+    power_loss()
+    start([])
+    for i, reply in replies {
+      expect ann.get("/front/{ids[i]}?at={reply.text_at("at")}").body == reply.body
+    }
   })
 }
