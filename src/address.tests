@@ -1,3 +1,6 @@
+import random
+import ./spellings { Page }
+
 fn tidied(written: Str) -> Address { tidy(written) else panic("{written} was refused") }
 
 test "noise is stripped from the address that readers get" {
@@ -69,5 +72,58 @@ test "tidying a tidy address changes nothing" (picks: List<u8>, rest: Text) {
   written = "https://example.com/{picks.map(pick => pieces[pick % pieces.size]).join("")}"
   for candidate in [written, written + rest, "http://{rest}"] {
     if tidy(candidate) is some(address) { expect tidy(address.url) == some(address) }
+  }
+}
+
+test "two spellings have one identity exactly when they're of the same page" (seed: u32) {
+  var rng = random.new(seed), pages = Map<Text, Page>()
+  for _ in 0..200 {
+    page = spellings.any_page(edit rng)
+    address = tidied(spellings.any_spelling(edit rng, page))
+    expect tidied(spellings.any_spelling(edit rng, page)).identity == address.identity
+    expect tidied(address.url) == address
+    expect pages.get_or_insert(address.identity, page) == page
+  }
+}
+
+fn chooses_the_page(name: Str) -> Bool {
+  (first, second) = (tidied("https://a.example/?{name}=1"), tidied("https://a.example/?{name}=2"))
+  first.identity != second.identity and first.url == "https://a.example/?{name}=1"
+}
+
+test "every tracking parameter is stripped" {
+  prefixed = spellings.tracking_prefixes.flat_map(prefix => [prefix, "{prefix}campaign"])
+  for name in spellings.tracking_names + prefixed {
+    expect tidied("https://a.example/?{name}=x&v=1") == tidied("https://a.example/?v=1")
+  }
+}
+
+test "no other name is taken for tracking, however close it is to one that is" {
+  // This begins from the program's own lists, so it meets any name that's added to them.
+  for listed in tracking_names + tracking_prefixes {
+    for name in [listed, listed[1..], listed[..listed.size - 1], "x{listed}", "{listed}x"] {
+      is_tracking = spellings.tracking_names.has(name)
+        or spellings.tracking_prefixes.any(prefix => name.starts_with(prefix))
+
+      expect chooses_the_page(name) == not is_tracking
+    }
+  }
+}
+
+// This doesn't depend on any list of tracking names, so it still holds if both copies are edited.
+test "the names that sites use to choose a page are kept" {
+  in_use = """
+    action aid article article_id asin board board_id campaign cat category cid code content
+    content_id curid date diff doc doi f fid file forum gid hl id idx index item item_id itemid key
+    keyword lang list locale medium mid model msg name news_id node oldid option page page_id
+    pageid paged part path pid post post_id product product_id query ref rev search section session
+    showtopic sid sku slug source src start story story_fbid tab tag term thread threadid tid title
+    topic topic_id track type uid url user variant version video view year
+    """
+
+  for name in in_use.words() { expect chooses_the_page(name) }
+  for first in "abcdefghijklmnopqrstuvwxyz".chars {
+    expect chooses_the_page("{first}")
+    for second in "abcdefghijklmnopqrstuvwxyz".chars { expect chooses_the_page("{first}{second}") }
   }
 }

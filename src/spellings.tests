@@ -1,0 +1,96 @@
+// Makes up pages, and spells their addresses in every way that NOTES.md says is the same. It calls
+// none of the program's code.
+import random { Rng }
+
+// Two of these are the same page only if they're equal. Nothing in one is percent-encoded.
+pub data Page {
+  host: Text,
+  port: Text,
+  segments: List<Text>,
+  params: List<(Text, Text)>,  // in the order of their names
+  route: Text,
+}
+
+// These are written out again, so that an edit to the program's lists fails a test.
+pub const tracking_prefixes: List<Text> = ["__hs", "hsa_", "mtm_", "utm_"]
+
+pub const tracking_names: List<Text> = [
+  "_ga", "_gl", "_hsenc", "_hsmi", "dclid", "fbclid", "gad_source", "gbraid", "gclid", "gclsrc",
+  "igsh", "igshid", "jsessionid", "mc_cid", "mc_eid", "mkt_tok", "msclkid", "phpsessid",
+  "pk_campaign", "pk_kwd", "ref_src", "srsltid", "ttclid", "twclid", "wbraid", "yclid",
+]
+
+// There are few, so that pages often differ in just one, and most look like a part of an address.
+const hosts: List<Text> = ["a.example", "b.a.example", "wwwa.example", "a.example.org"]
+
+const words: List<Text> = [
+  "a", "A", "a b", "a+b", "a/a", "a?a", "a=a", "a&a=a", "a#a", "%61", "é", "index.php", "xutm_a",
+]
+
+fn pick(edit rng: Rng, choices: [Text]) -> Text { choices[rng.below(choices.size)] }
+
+pub fn any_page(edit rng: Rng) -> Page {
+  Page {
+    host: pick(edit rng, hosts),
+    port: pick(edit rng, ["", "", "", ":8080", ":81"]),
+    segments: List.filled_by(rng.below(3), _ => pick(edit rng, words)),
+    params: List
+      .filled_by(rng.below(3), _ => (pick(edit rng, words), pick(edit rng, words)))
+      .sorted_by(param => param.0[..]),
+    route: pick(edit rng, ["", "", "", "#/a", "#/A", "#!a"]),
+  }
+}
+
+pub fn any_spelling(edit rng: Rng, page: Page) -> Text {
+  (scheme, usual_port) = if rng.below(2) == 0 { ("http", ":80") } else { ("HTTPS", ":443") }
+  host = pick(edit rng, [page.host, page.host.upper_ascii(), "www.{page.host}", "{page.host}."])
+  port = if page.port.is_empty() { pick(edit rng, ["", usual_port]) } else { page.port }
+
+  var path = ""
+  for segment in page.segments {
+    path += pick(edit rng, ["/", "/", "/./", "/x/../"]) + escaped(edit rng, segment, "%20")
+  }
+
+  path += pick(edit rng, ["", "/", "/index.html", "/index.htm"])
+  fragment = if page.route.is_empty() { pick(edit rng, ["", "#", "#top"]) } else { page.route }
+  "{scheme}://{host}{port}{path}{any_query(edit rng, page.params)}{fragment}"
+}
+
+fn any_query(edit rng: Rng, params: [(Text, Text)]) -> Text {
+  // The values of one name stay in order.
+  var groups = params.map(param => param.0)
+  groups.dedup()
+  rng.shuffle(edit groups)
+
+  var parts = List<Text>()
+  for group in groups {
+    for (name, value) in params.filter(param => param.0 == group) {
+      parts.push("{escaped(edit rng, name, "+")}={escaped(edit rng, value, "+")}")
+    }
+  }
+
+  for _ in 0..rng.below(3) { parts.insert(rng.below(parts.size + 1), any_noise(edit rng)) }
+  if parts.is_empty() { "" } else { "?{parts.join("&")}" }
+}
+
+fn any_noise(edit rng: Rng) -> Text {
+  name = pick(edit rng, tracking_names + tracking_prefixes.map(prefix => "{prefix}source"))
+  pick(edit rng, ["", name, "{escaped(edit rng, name, "+")}=1", "{name.upper_ascii()}=a=b"])
+}
+
+// Escapes what has to be, and some of what needn't be.
+fn escaped(edit rng: Rng, word: Str, space: Str) -> Text {
+  var written = ""
+  for char in word.chars {
+    escape = "{char}".bytes.map(byte => "%{Int(byte).hex(2)}").join("")
+    plain = match char {
+      ' ' => "{space}"
+      '/' | '?' | '#' | '&' | '=' | '+' | '%' => escape
+      else => "{char}"
+    }
+
+    written += pick(edit rng, [plain, plain, escape.lower_ascii(), escape.upper_ascii()])
+  }
+
+  written
+}
