@@ -19,7 +19,7 @@ pub fn tidy(written: Str) -> Address? {
   usual_port = if scheme == "http" { 80 } else { 443 }
   port = if parts.port is some(number) and number != usual_port { ":{number}" } else { "" }
   path = if parts.path.is_empty() { "/" } else { url.remove_dot_segments(parts.path) }
-  params = (parts.query else "").split('&').filter(param => not is_noise(param))
+  params = (parts.query else "").split('&').filter_map(param => without_tracking(param))
   query = if params.is_empty() { "" } else { "?{params.join("&")}" }
   route = if parts.fragment is some(fragment) and is_route(fragment) { "#{fragment}" } else { "" }
 
@@ -57,11 +57,17 @@ const tracking_names: List<Text> = [
   "pk_campaign", "pk_kwd", "ref_src", "srsltid", "ttclid", "twclid", "wbraid", "yclid",
 ]
 
-fn is_noise(param: Str) -> Bool {
+fn is_tracking(param: Str) -> Bool {
   name = param_name(param).lower_ascii()
-  param.is_empty()
-    or tracking_names.has(name)
-    or tracking_prefixes.any(prefix => name.starts_with(prefix))
+  tracking_names.has(name) or tracking_prefixes.any(prefix => name.starts_with(prefix))
+}
+
+// Returns none if nothing is left. Some forums separate parameters with `;`, as in
+// `?PHPSESSID=x;topic=7`, so what follows one may choose the page.
+fn without_tracking(param: Str) -> Str? {
+  var rest = param
+  while is_tracking(rest.cut(';').0) { rest = try rest.cut(';').1 }
+  if rest.is_empty() { none } else { rest }
 }
 
 // A fragment is a place within a page, except where a site's scripts use it to choose the page.

@@ -65,7 +65,7 @@ test "anything but a plain web address is refused" {
 
 const pieces: List<Text> = [
   "/", ".", "..", "?", "&", "=", "#", "!", "%", "%2e", "%2F", "+", " ", "é", "a", "index.html",
-  "utm_a",
+  "utm_a", ";",
 ]
 
 test "tidying a tidy address changes nothing" (picks: List<u8>, rest: Text) {
@@ -96,6 +96,13 @@ test "every tracking parameter is stripped" {
   for name in spellings.tracking_names + prefixed {
     expect tidied("https://a.example/?{name}=x&v=1") == tidied("https://a.example/?v=1")
   }
+}
+
+test "what follows a tracking parameter and a semicolon still chooses the page" {
+  noise = each("PHPSESSID=ab", "utm_source=x;gclid=y")
+  expect tidied("https://a.example/?{noise};topic=7.0") == tidied("https://a.example/?topic=7.0")
+  expect tidied("https://a.example/?{noise};").url == "https://a.example/"
+  expect tidied("https://a.example/?q=a;utm_source").url == "https://a.example/?q=a;utm_source"
 }
 
 test "no other name is taken for tracking, however close it is to one that is" {
