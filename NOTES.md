@@ -34,6 +34,7 @@ The spec leaves these open. Each says what the program does until the owner deci
 - A fragment that begins with `#/` or `#!` does, since it chooses the page. So does a parameter such
   as `ref` or `si`, which is only tracking on some sites.
 - A tracking parameter ends at a `;` as well as an `&`, so `?PHPSESSID=x;topic=7` is `?topic=7`.
+  In a path, only `;jsessionid=` is a session parameter.
 - No address is ever fetched, so a redirect or a shortened address is a link of its own.
 - A link keeps the first submission's title, and its address less the noise. Neither can be edited,
   and a link can't be deleted. A title or a reason is one line of at most 300 characters.

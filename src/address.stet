@@ -18,7 +18,7 @@ pub fn tidy(written: Str) -> Address? {
   host = try tidy_host(parts)
   usual_port = if scheme == "http" { 80 } else { 443 }
   port = if parts.port is some(number) and number != usual_port { ":{number}" } else { "" }
-  path = if parts.path.is_empty() { "/" } else { url.remove_dot_segments(parts.path) }
+  path = tidy_path(parts.path)
   params = (parts.query else "").split('&').filter_map(param => without_tracking(param))
   query = if params.is_empty() { "" } else { "?{params.join("&")}" }
   route = if parts.fragment is some(fragment) and is_route(fragment) { "#{fragment}" } else { "" }
@@ -45,6 +45,22 @@ fn ipv6_groups(half: u64) -> Text {
 
 fn without_www(host: Str) -> Str {
   if host.strip_prefix("www.") is some(rest) and rest.has('.') { rest } else { host }
+}
+
+fn tidy_path(path: Str) -> Text {
+  if path.is_empty() { return "/" }
+  url.remove_dot_segments(path.split('/').map(segment => without_session(segment)).join("/"))
+}
+
+// Java's servers put the session in the path, as in `/topic.jsp;jsessionid=x?id=7`.
+fn without_session(segment: Str) -> Text {
+  (name, params) = segment.cut(';')
+  var kept: Text = name
+  for param in (params else return kept).split(';') {
+    if not param.lower_ascii().starts_with("jsessionid=") { kept += ";{param}" }
+  }
+
+  kept
 }
 
 // These never choose the page, on any site. A name such as `ref` or `source` sometimes does, and

@@ -65,7 +65,7 @@ test "anything but a plain web address is refused" {
 
 const pieces: List<Text> = [
   "/", ".", "..", "?", "&", "=", "#", "!", "%", "%2e", "%2F", "+", " ", "é", "a", "index.html",
-  "utm_a", ";",
+  "utm_a", ";", ";jsessionid=",
 ]
 
 test "tidying a tidy address changes nothing" (picks: List<u8>, rest: Text) {
@@ -103,6 +103,16 @@ test "what follows a tracking parameter and a semicolon still chooses the page" 
   expect tidied("https://a.example/?{noise};topic=7.0") == tidied("https://a.example/?topic=7.0")
   expect tidied("https://a.example/?{noise};").url == "https://a.example/"
   expect tidied("https://a.example/?q=a;utm_source").url == "https://a.example/?q=a;utm_source"
+}
+
+test "a session in the path is stripped, and nothing else there is" {
+  for (path, expected) in [
+    ("/topic.jsp;jsessionid=AB12?id=7", "/topic.jsp?id=7"),
+    ("/a;v=1;JSESSIONID=AB12;w=2/b", "/a;v=1;w=2/b"),
+    ("/jsessionid=1/a;jsessionid;", "/jsessionid=1/a;jsessionid;"),
+  ] {
+    expect tidied("https://a.example{path}").url == "https://a.example{expected}"
+  }
 }
 
 test "no other name is taken for tracking, however close it is to one that is" {

@@ -51,7 +51,7 @@ pub fn any_spelling(edit rng: Rng, page: Page) -> Text {
     path += pick(edit rng, ["/", "/", "/./", "/x/../"]) + escaped(edit rng, segment, "%20")
   }
 
-  path += pick(edit rng, ["", "/", "/index.html", "/index.htm"])
+  path += pick(edit rng, ["", "/", "/index.html", "/index.htm", "/;jsessionid=AB12"])
   fragment = if page.route.is_empty() { pick(edit rng, ["", "#", "#top"]) } else { page.route }
   "{scheme}://{host}{port}{path}{any_query(edit rng, page.params)}{fragment}"
 }
