@@ -26,7 +26,7 @@ pub fn tidy(written: Str) -> Address? {
   Address {
     url: "{scheme}://{host}{port}{path}{query}{route}",
     identity: "{without_www(host)}{port}{path_identity(path)}?{query_identity(params)}{route}",
-    site: if Url.host_kind(host) is some(:name) { site.of_name(without_www(host)) } else { host },
+    site: if Url.host_kind(host) is some(:name) { without_www(site.of_name(host)) } else { host },
   }
 }
 

@@ -46,6 +46,14 @@ test "an address's site ignores its spelling and port, and an IP address is a si
   expect tidied("http://192.0.2.7/").site == "192.0.2.7"
 }
 
+// A member hides or unhides a site by the name that a link shows for it.
+test "a site's own name is on that site, and so are its subdomains" {
+  host = each("", "www.", "www.www.", "a.www.", "a.b.") + each("gov.uk", "github.io", "example.com")
+  site = tidied("https://{host}/").site
+  expect tidied("https://{site}/").site == site
+  expect tidied("https://news.www.gov.uk/").site == tidied("https://www.gov.uk/").site
+}
+
 test "anything but a plain web address is refused" {
   written = each(
     "",
