@@ -12,6 +12,8 @@ pub const admin = 2
 pub fn is_moderator(tx: Tx) -> Bool { tx.role >= moderator }
 
 pub fn check_admin(tx: Tx) {
+  claim succeeds == (tx.role >= admin)
+
   if tx.role < admin {
     fail error.forbidden("only the admin can do that", code: "not_admin")
   }

@@ -235,4 +235,22 @@ pub fn Ledger.check_rules(self, before: Ledger, edit tx: Tx) {
   kept_only_moderators =
     tx.keeps_rule("only a moderator can change more of a link than its votes", only_moderators)
   proved require kept_only_moderators
+
+  // This binds moderators too, whom the last rule lets off.
+  one_second_chance = history.all_changes(before.history, ((id, at), _, row) => {
+    earlier = before.standing_at(id, before.now) else Standing { votes: 0, aged_from: at }
+    row is some(standing) and keeps_its_age(earlier, standing, at)
+  })
+
+  kept_one_second_chance =
+    tx.keeps_rule("a link's age starts again only at its one second chance", one_second_chance)
+  proved require kept_one_second_chance
+}
+
+fn keeps_its_age(earlier: Standing, standing: Standing, at: Moment) -> Bool {
+  if standing.second_chance == earlier.second_chance {
+    standing.aged_from == earlier.aged_from
+  } else {
+    earlier.second_chance is none and standing.second_chance?.at == at and standing.aged_from == at
+  }
 }

@@ -5,13 +5,13 @@ import ./address
 const start = Moment.from_seconds(1_800_000_000)
 
 // Returns the rule that Bo breaks by this edit, to a ledger in which Ann has submitted "kites".
-fn broken_by(make_edit: fn(edit Ledger, Tx) fails error.Error) -> Text? {
+fn broken_by(make_edit: fn(edit Ledger, Tx) fails error.Error, role: Int = access.member) -> Text? {
   var before = Ledger {}
   tidied = address.tidy("https://example.com/kites") else panic("it's a valid address")
   submission = Submission { address: tidied, title: "Kites", member_name: "ann" }
   _ = before.submit(saved_state.fake_tx("ann", start), "kites", submission)
 
-  var after = copy before, tx = saved_state.fake_tx("bo", start + 1h)
+  var after = copy before, tx = saved_state.fake_tx("bo", start + 1h, role)
   make_edit(edit after, tx)
   after.check_rules(before, edit tx)
   tx.broken_rule.map(failure => "{failure.text()}")
@@ -56,4 +56,27 @@ test "only a moderator can penalize a link" {
 
 test "only a moderator can grant a second chance" {
   expect breaks("moderator", (ledger, tx) => ledger.grant_second_chance(tx, "kites", "bo"))
+}
+
+test "not even a moderator can restart a link's age without a second chance" {
+  rule = broken_by(role: access.moderator, make_edit: (ledger, tx) => {
+    ledger.record(tx, "kites", Standing { ..ledger.standing("kites"), aged_from: tx.now })
+  })
+
+  expect rule is some(name) and name.contains("one second chance")
+}
+
+test "a second chance can be granted, and never taken back or granted again" {
+  expect broken_by((ledger, tx) => ledger.grant_second_chance(tx, "kites", "bo"), access.moderator)
+    is none
+
+  granted = Standing {
+    votes: 1,
+    aged_from: start,
+    second_chance: SecondChance { at: start, by: "" },
+  }
+
+  later = start + 1h
+  again = Standing { votes: 1, aged_from: later, second_chance: SecondChance { at: later, by: "" } }
+  expect not keeps_its_age(granted, each(again, Standing { ..granted, second_chance: none }), later)
 }

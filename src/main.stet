@@ -19,6 +19,7 @@ import ./state { database }
 import ./timekeeper
 
 claim never uses private_rows.read_as except [access.sites_hidden_by]
+claim never uses members.set_role except [moderation.set_role, members.add_admin_from_env]
 
 fn add_routes(edit router: http.Router<Text>) {
   accounts.add_routes(edit router)

@@ -29,6 +29,8 @@ fn dismiss(caller: Staff<Text>, request: Request, name: Str) -> Response {
 
 fn set_role(caller: Staff<Text>, request: Request, name: Str, role: Int) -> Response {
   database.write(request, caller, (_, tx) => {
+    claim before members.set_role(_, _, _, _, _) { access.check_admin returned _ }
+
     access.check_admin(tx)
     member = error.found(tx.members.by_name(name))
     members.set_role(edit tx, member.id, role, members.as_staff(caller), database)
