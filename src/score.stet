@@ -37,6 +37,7 @@ pub const faded_age = 24h * 100
 // hours, a quarter after a day, and nothing after 99 days.
 pub fn freshness(age_minutes: Size) -> Int {
   claim 0 <= result <= 10_000
+  claim result == freshness_by_formula(age_minutes)
 
   span = minutes_in_day + age_minutes
   full_freshness * minutes_in_day * minutes_in_day / span / span  // The square could overflow.
@@ -51,8 +52,21 @@ pub fn Standing.age_minutes(self, at: Moment) -> Size {
 pub fn Standing.score(self, at: Moment) -> Size {
   require at >= @aged_from
   claim 0 <= result <= @votes * 10_000
+  claim result == @score_by_formula(at)
 
   @votes * freshness(@age_minutes(at)) * (100 - (@penalty?.percent else 0)) / 100
+}
+
+// The formula in README.md. Past pages depend on every number in it.
+pub spec fn Standing.score_by_formula(self, at: Moment) -> Int {
+  minutes = max((at - @aged_from).micros(), 0) / 60_000_000
+  @votes * freshness_by_formula(minutes) * (100 - (@penalty?.percent else 0)) / 100
+}
+
+spec fn freshness_by_formula(minutes: Int) -> Int {
+  require minutes >= 0
+
+  10_000 * 1440 * 1440 / ((1440 + minutes) * (1440 + minutes))
 }
 
 pub proof fn age_never_raises_a_score(standing: Standing, earlier: Moment, later: Moment) {
