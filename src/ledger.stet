@@ -4,6 +4,8 @@
 // The ledger has its own clock, which follows the machine's but never goes back. Each change to a
 // link moves that clock on, and adds the link's new standing to the history at the new time. So
 // the history up to any time that the clock has reached is final.
+part ledger_past
+
 import error
 import server/saved_state { Tx }
 import server/store
@@ -69,29 +71,6 @@ pub fn Ledger.standing_at(self, id: Str, at: Moment) -> Standing? {
   prove @history.row((id, time)) == some(standing)
   prove @is_latest(id, time, at)
   standing
-}
-
-// No row of this link's history is later than `time`, up to `at`.
-spec fn Ledger.is_latest(self, id: Str, time: Moment, at: Moment) -> Bool {
-  time <= at and every later: Moment {
-    if time < later <= at { @history.row((id, later)) is none }
-  }
-}
-
-// `check_rules` has every change meet this requirement, for any time that the clock has reached.
-pub proof fn later_changes_leave_a_standing_alone(
-  before: Ledger,
-  after: Ledger,
-  id: Str,
-  at: Moment,
-) {
-  require every time: Moment {
-    if time <= at {
-      after.history.row((id, time)) == before.history.row((id, time))
-    }
-  }
-
-  claim after.standing_at(id, at) == before.standing_at(id, at)
 }
 
 // Fails with 404 if there's no such link.
@@ -245,6 +224,12 @@ pub fn Ledger.check_rules(self, before: Ledger, edit tx: Tx) {
   kept_one_second_chance =
     tx.keeps_rule("a link's age starts again only at its one second chance", one_second_chance)
   proved require kept_one_second_chance
+
+  // The proofs about pages start from these two.
+  if not tx.skips_proof {
+    proved require @continues(before)
+    proved require if before.is_valid() { @is_valid() }
+  }
 }
 
 fn keeps_its_age(earlier: Standing, standing: Standing, at: Moment) -> Bool {

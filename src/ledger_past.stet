@@ -1,0 +1,64 @@
+// What the ledger says about the past, as terms for claims, and the proof that it stays fixed.
+part of ledger
+
+// No row of this link's history is later than `time`, up to `at`.
+spec fn Ledger.is_latest(self, id: Str, time: Moment, at: Moment) -> Bool {
+  time <= at and every later: Moment {
+    if time < later <= at { @history.row((id, later)) is none }
+  }
+}
+
+// The index `starts` has this row.
+spec fn Ledger.starts_at(self, id: Str, time: Moment) -> Bool {
+  @history.row((id, time)) is some(standing) and standing.aged_from == time
+}
+
+// Each row of the history is about a link that exists, and that can be found by when its age
+// started. `check_rules` has every change keep this true.
+pub spec fn Ledger.is_valid(self) -> Bool {
+  every id: Text {
+    every time: Moment {
+      if @history.row((id, time)) is some(standing) {
+        @links.row(id) is not none
+          and standing.aged_from <= time
+          and @starts_at(id, standing.aged_from)
+      }
+    }
+  }
+}
+
+pub proof fn a_new_ledger_is_valid() { claim Ledger.empty().is_valid() }
+
+// This ledger has all of `before`'s links, and the same history up to the time that `before` had
+// reached. `check_rules` has that hold across every change.
+pub spec fn Ledger.continues(self, before: Ledger) -> Bool {
+  @now >= before.now
+    and (every id: Text {
+      if before.links.row(id) is some(link) { @links.row(id) == some(link) }
+    })
+    and every id: Text {
+      every time: Moment {
+        if time <= before.now { @history.row((id, time)) == before.history.row((id, time)) }
+      }
+    }
+}
+
+pub proof fn any_number_of_changes_continue_a_ledger(first: Ledger, second: Ledger, third: Ledger) {
+  require second.continues(first), third.continues(second)
+  claim third.continues(first)
+}
+
+pub proof fn later_changes_leave_a_standing_alone(
+  before: Ledger,
+  after: Ledger,
+  id: Str,
+  at: Moment,
+) {
+  require every time: Moment {
+    if time <= at {
+      after.history.row((id, time)) == before.history.row((id, time))
+    }
+  }
+
+  claim after.standing_at(id, at) == before.standing_at(id, at)
+}
