@@ -25,12 +25,13 @@ LinkIndexes is store.Indexes<Text, Link> {
 
 data Vote {}
 
-// `starts` has the rows of the history at which a link's age starts.
-data HistoryIndexes { starts: store.Index<Moment> }
+// `starts` has the rows of the history at which a link's age starts. The id is in its key so that
+// a proof knows their whole order.
+data HistoryIndexes { starts: store.Index<(Moment, Text)> }
 
 HistoryIndexes is store.Indexes<(Text, Moment), Standing> {
   fn add_keys(edit self, key: (Text, Moment), standing: Standing) {
-    if key.1 == standing.aged_from { @starts.add(standing.aged_from) }
+    if key.1 == standing.aged_from { @starts.add((standing.aged_from, key.0)) }
   }
 }
 
@@ -78,6 +79,8 @@ fn Ledger.standing(self, id: Str) -> Standing { error.found(@standing_at(id, @no
 
 // Returns none if there was no such link at that time.
 pub fn Ledger.candidate(self, id: Str, at: Moment) -> Candidate? {
+  claim every link: Candidate { (result == some(link)) == (link.id == id and @had(link, at)) }
+
   standing = try @standing_at(id, at)
   Candidate {
     id,
@@ -90,8 +93,30 @@ pub fn Ledger.candidate(self, id: Str, at: Moment) -> Candidate? {
 
 // The links as they stood at `at`, leaving out those whose age started before `since`.
 pub fn Ledger.candidates(self, since: Moment, at: Moment) -> List<Candidate> {
+  claim every link in result { @had(link, at) and link.aged_from >= since }
+  claim if @is_valid() {
+    every link: Candidate {
+      if @had(link, at) and link.aged_from >= since { result.has(link) }
+    }
+  }
+
+  claim result.strictly_sorted(is_older)
+
   var found = List<Candidate>()
-  for (id, started) in @history.all_by(it => it.starts).from(since).through(at).keys() {
+  starts = @starts_between(since, at)
+  for done, (id, started) in starts {
+    invariant every link in found { @had(link, at) and link.aged_from >= since }
+    invariant every link in found {
+      every i in done..starts.size { (link.aged_from, link.id) < (starts[i].1, starts[i].0) }
+    }
+
+    invariant found.strictly_sorted(is_older)
+    invariant every link: Candidate {
+      every i in 0..done {
+        if @had(link, at) and starts[i] == (link.id, link.aged_from) { found.has(link) }
+      }
+    }
+
     link = @candidate(id, at) else panic("the link had started by then")
 
     // A link that has had a second chance has two starts, and only the later one counts.
@@ -101,8 +126,34 @@ pub fn Ledger.candidates(self, since: Moment, at: Moment) -> List<Candidate> {
   found
 }
 
+fn Ledger.starts_between(self, since: Moment, at: Moment) -> List<(Text, Moment)> {
+  claim every (id, time) in result { since <= time <= at and @starts_at(id, time) }
+  claim every id: Text {
+    every time: Moment {
+      if since <= time <= at and @starts_at(id, time) { result.has((id, time)) }
+    }
+  }
+
+  claim every j in 0..result.size {
+    every i in 0..j { (result[i].1, result[i].0) < (result[j].1, result[j].0) }
+  }
+
+  var keys = @history.all_by(it => it.starts).from(since).through(at).keys()
+  spec walked = keys
+  prove every (id, time) in walked { since <= time <= at and @starts_at(id, time) }
+  prove every j in 0..walked.size {
+    every i in 0..j { (walked[i].1, walked[i].0) <= (walked[j].1, walked[j].0) }
+  }
+
+  keys.dedup()  // The store's claims don't say that a walk gives each row only once.
+  prove every key in keys { walked.has(key) }
+  keys
+}
+
 pub fn Ledger.has_links_before(self, time: Moment) -> Bool {
-  @history.all_by(it => it.starts).before(time).limit(1).count() > 0
+  claim result == @has_start_before(time)
+
+  not @history.all_by(it => it.starts).before(time).limit(1).keys().is_empty()
 }
 
 pub fn Ledger.catch_up(edit self, tx: Tx) { @now = max(@now, tx.now) }

@@ -8,6 +8,32 @@ spec fn Ledger.is_latest(self, id: Str, time: Moment, at: Moment) -> Bool {
   }
 }
 
+// The link had this standing at that time.
+pub spec fn Ledger.stood(self, id: Str, at: Moment, standing: Standing) -> Bool {
+  any time: Moment {
+    @is_latest(id, time, at) and @history.row((id, time)) == some(standing)
+  }
+}
+
+// There was such a link at that time, with this site, score, age and penalty.
+pub spec fn Ledger.had(self, link: Candidate, at: Moment) -> Bool {
+  @links.row(link.id)?.address.site == link.site and any time: Moment {
+    @is_latest(link.id, time, at)
+      and @history.row((link.id, time)) is some(standing)
+      and link.score == standing.score_by_formula(at)
+      and link.aged_from == standing.aged_from
+      and link.is_buried == (standing.penalty?.percent == 100)
+  }
+}
+
+spec fn is_older(a: Candidate, b: Candidate) -> Bool { (a.aged_from, a.id) < (b.aged_from, b.id) }
+
+pub spec fn Ledger.has_start_before(self, time: Moment) -> Bool {
+  any id: Text {
+    any start: Moment { start < time and @starts_at(id, start) }
+  }
+}
+
 // The index `starts` has this row.
 spec fn Ledger.starts_at(self, id: Str, time: Moment) -> Bool {
   @history.row((id, time)) is some(standing) and standing.aged_from == time
