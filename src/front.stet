@@ -7,7 +7,7 @@ import server/verbs { Verbs }
 import ./access
 import ./ledger { Ledger }
 import ./links { LinkView }
-import ./ranking { Absence, Entry }
+import ./ranking { Absence, Candidate, Entry }
 import ./reasons
 import ./score
 import ./state { database, State }
@@ -21,10 +21,40 @@ pub fn add_routes(edit router: http.Router<Text>) {
 // Links that have faded score nothing and rank by age, below all newer ones. So they only have to
 // be read when there aren't enough others to fill the page.
 fn entries_at(ledger: Ledger, at: Moment, hidden: Set<Text>) -> List<Entry> {
+  claim result.size <= 30
+  claim every site: Text { result.count(entry => entry.link.site == site) <= 3 }
+  claim every entry in result {
+    ledger.had(entry.link, at) and not entry.link.is_buried and not hidden.has(entry.link.site)
+  }
+
+  claim every one in result { result.count(entry => entry.link.id == one.link.id) == 1 }
+  claim every i in 1..result.size { ranking.ranks_no_lower(result[i - 1].link, result[i].link) }
+
+  // This is about every link that there was, and not just those that were read.
+  claim if ledger.is_valid() {
+    every link: Candidate {
+      if ledger.had(link, at) { ranking.is_treated_fairly(link, result, hidden) }
+    }
+  }
+
   var reach = score.faded_age
   loop {
-    entries = ranking.rank(ledger.candidates(since: at - reach, at), hidden)
+    invariant reach >= score.faded_age
+
+    candidates = ledger.candidates(since: at - reach, at)
+    entries = ranking.rank(candidates, hidden)
+    prove every link: Candidate { candidates.count(other => other == link) <= 1 }
+    prove every link: Candidate { entries.count(entry => entry.link == link) <= 1 }
+    prove every one in entries { entries.count(entry => entry.link.id == one.link.id) == 1 } by {
+      prove every entry in entries { (entry.link.id == one.link.id) == (entry.link == one.link) }
+      count_same(entries, entry => entry.link.id == one.link.id, entry => entry.link == one.link)
+    }
+
     if entries.size == ranking.page_size or not ledger.has_links_before(at - reach) {
+      prove every link: Candidate {
+        if ledger.had(link, at) and link.aged_from < at - reach { link.score == 0 }
+      }
+
       return entries
     }
 

@@ -20,12 +20,12 @@ pub fn absence(entries: [Entry], hidden: Set<Text>, link: Candidate) -> Absence?
   none
 }
 
-spec fn ranks_no_lower(a: Candidate, b: Candidate) -> Bool {
+pub spec fn ranks_no_lower(a: Candidate, b: Candidate) -> Bool {
   a.score > b.score or (a.score == b.score and a.aged_from >= b.aged_from)
 }
 
 // The link is on the page, or may not be, or every place that it could take went to a better one.
-spec fn is_treated_fairly(link: Candidate, entries: [Entry], hidden: Set<Text>) -> Bool {
+pub spec fn is_treated_fairly(link: Candidate, entries: [Entry], hidden: Set<Text>) -> Bool {
   entries.any(entry => entry.link == link)
     or link.is_buried
     or hidden.has(link.site)
