@@ -1,4 +1,6 @@
 // The routes for the front page, as it is now or as it was at any earlier time.
+part front_proofs
+
 import error
 import format
 import json { Json }
@@ -37,9 +39,17 @@ fn entries_at(ledger: Ledger, at: Moment, hidden: Set<Text>) -> List<Entry> {
     }
   }
 
+  // The page depends on the ledger only through what was gathered from it.
+  claim is_found_from(ledger, at, hidden, score.faded_age, result)
+
   var reach = score.faded_age
   loop {
     invariant reach >= score.faded_age
+    invariant every page: List<Entry> {
+      if is_found_from(ledger, at, hidden, reach, page) {
+        is_found_from(ledger, at, hidden, score.faded_age, page)
+      }
+    }
 
     candidates = ledger.candidates(since: at - reach, at)
     entries = ranking.rank(candidates, hidden)

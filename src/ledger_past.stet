@@ -88,3 +88,19 @@ pub proof fn later_changes_leave_a_standing_alone(
 
   claim after.standing_at(id, at) == before.standing_at(id, at)
 }
+
+pub proof fn later_changes_leave_the_candidates_alone(
+  before: Ledger,
+  after: Ledger,
+  since: Moment,
+  at: Moment,
+) {
+  require before.is_valid(), after.is_valid(), after.continues(before), since <= at <= before.now
+  require before.candidates(since, at) returns _, after.candidates(since, at) returns _
+  claim after.candidates(since, at) == before.candidates(since, at)
+  claim after.has_start_before(since) == before.has_start_before(since)
+
+  prove every link: Candidate { after.had(link, at) == before.had(link, at) }
+
+  same_members_sorted(after.candidates(since, at), before.candidates(since, at), is_older)
+}
