@@ -23,6 +23,7 @@ pub fn add_routes(edit router: http.Router<Text>) {
 // Links that have faded score nothing and rank by age, below all newer ones. So they only have to
 // be read when there aren't enough others to fill the page.
 fn entries_at(ledger: Ledger, at: Moment, hidden: Set<Text>) -> List<Entry> {
+  proved require at <= ledger.now  // The page for a later time could still change.
   claim result.size <= 30
   claim every site: Text { result.count(entry => entry.link.site == site) <= 3 }
   claim every entry in result {
@@ -85,6 +86,8 @@ data Placing is Json {
 }
 
 fn placing_on_page(ledger: Ledger, at: Moment, entries: [Entry], index: Int) -> Placing {
+  proved require at <= ledger.now
+
   link = links.view_at(ledger, entries[index].link.id, at)
   Placing {
     position: index + 1,
@@ -99,15 +102,36 @@ data PageView is Json { at: Moment, entries: List<Placing> }
 fn show_page(reader: IfSignedIn<Text>, request: Request, when: When) -> PageView {
   if when.at is some(at) { timekeeper.wait_until_final(at) }
   database.read(request, state => {
-    at = when.at else state.ledger.now
-    entries = entries_at(state.ledger, at, hidden_for(state, reader))
-    var placings = List<Placing>()
-    for index in 0..entries.size {
-      placings.push(placing_on_page(state.ledger, at, entries, index))
-    }
-
-    PageView { at, entries: placings }
+    at = state.ledger.final_time(when.at)
+    PageView { at, entries: placings_at(state.ledger, at, hidden_for(state, reader)) }
   })
+}
+
+fn placings_at(ledger: Ledger, at: Moment, hidden: Set<Text>) -> List<Placing> {
+  proved require at <= ledger.now
+  claim succeeds and result.size == entries_at(ledger, at, hidden).size
+  claim succeeds and every i, placing in result {
+    placing == placing_on_page(ledger, at, entries_at(ledger, at, hidden), i)
+  }
+
+  claim succeeds and every i, placing in result {
+    link = entries_at(ledger, at, hidden)[i].link
+    placing.position == i + 1
+      and placing.link.is_as_of(ledger, at)
+      and (placing.link.id, placing.link.site, placing.link.score)
+        == (link.id, link.site, link.score)
+  }
+
+  entries = entries_at(ledger, at, hidden)
+  var placings = List<Placing>()
+  for index in 0..entries.size {
+    invariant placings.size == index
+    invariant every i, placing in placings { placing == placing_on_page(ledger, at, entries, i) }
+
+    placings.push(placing_on_page(ledger, at, entries, index))
+  }
+
+  placings
 }
 
 data Explanation is Json { at: Moment, placing: format.Flat<Placing> }
@@ -115,7 +139,7 @@ data Explanation is Json { at: Moment, placing: format.Flat<Placing> }
 fn explain(reader: IfSignedIn<Text>, request: Request, id: Str, when: When) -> Explanation {
   if when.at is some(at) { timekeeper.wait_until_final(at) }
   database.read(request, state => {
-    at = when.at else state.ledger.now
+    at = state.ledger.final_time(when.at)
     Explanation {
       at,
       placing: format.Flat(placing_of(state.ledger, id, at, hidden_for(state, reader))),
@@ -124,6 +148,23 @@ fn explain(reader: IfSignedIn<Text>, request: Request, id: Str, when: When) -> E
 }
 
 fn placing_of(ledger: Ledger, id: Str, at: Moment, hidden: Set<Text>) -> Placing {
+  proved require at <= ledger.now
+  claim if succeeds { result.link.id == id and result.link.is_as_of(ledger, at) }
+  claim if succeeds {
+    result.position == entries_at(ledger, at, hidden)
+      .find_where(entry => entry.link.id == id)
+      .map(index => index + 1)
+  }
+
+  claim if succeeds { (result.left_out is none) != (result.position is none) }
+  claim if succeeds and ledger.is_valid() and result.left_out is some(absence) {
+    is_true_of(absence, result.link, entries_at(ledger, at, hidden), hidden)
+  }
+
+  claim if fails {
+    every link: Candidate { not (link.id == id and ledger.had(link, at)) }
+  }
+
   candidate = error.found(ledger.candidate(id, at))
   entries = entries_at(ledger, at, hidden)
   if entries.find_where(entry => entry.link.id == id) is some(index) {
@@ -133,9 +174,24 @@ fn placing_of(ledger: Ledger, id: Str, at: Moment, hidden: Set<Text>) -> Placing
   absence =
     ranking.absence(entries, hidden, candidate) else panic("a link is left out for a reason")
   link = links.view_at(ledger, id, at)
+  prove link.site == candidate.site and link.score == candidate.score
+  prove if ledger.is_valid() { is_true_of(absence, link, entries, hidden) } by {
+    ranking.no_room_means_beaten(entries, hidden, candidate)
+  }
+
   Placing {
     left_out: absence,
     link,
     reasons: reasons.for_score(link) + [reasons.for_absence(absence, link)],
+  }
+}
+
+spec fn is_true_of(absence: Absence, link: LinkView, entries: [Entry], hidden: Set<Text>) -> Bool {
+  match absence {
+    :buried => link.penalty?.percent == 100
+    :hidden_site => hidden.has(link.site)
+    :site_limit =>
+      entries.count(entry => entry.link.site == link.site and entry.link.score >= link.score) >= 3
+    :page_full => entries.count(entry => entry.link.score >= link.score) >= 30
   }
 }

@@ -156,6 +156,16 @@ pub fn Ledger.has_links_before(self, time: Moment) -> Bool {
   not @history.all_by(it => it.starts).before(time).limit(1).keys().is_empty()
 }
 
+// The time to show: the one that was asked for, or else the latest. To ask for one, first call
+// `timekeeper.wait_until_final`.
+pub fn Ledger.final_time(self, asked: Moment?) -> Moment {
+  claim result <= @now and result == (asked else @now)
+
+  at = asked else @now
+  if at > @now { panic("a time is only shown once it's final") }
+  at
+}
+
 pub fn Ledger.catch_up(edit self, tx: Tx) { @now = max(@now, tx.now) }
 
 // The time that a change in `tx` is recorded at.

@@ -7,7 +7,8 @@ import server/verbs { Verbs }
 import ./accounts
 import ./address
 import ./ledger { Ledger, Link, Submission }
-import ./score { Penalty, SecondChance }
+import ./ranking { Candidate }
+import ./score { Penalty, SecondChance, Standing }
 import ./state { database }
 import ./words { Line }
 
@@ -37,9 +38,30 @@ pub data LinkView is Json {
   score: Int,
 }
 
+// The view has the link's own address and title, and the votes, moderation and score of that time.
+pub spec fn LinkView.is_as_of(self, ledger: Ledger, at: Moment) -> Bool {
+  ledger.link(@id) is some(link)
+    and @url == link.address.url
+    and @site == link.address.site
+    and @title == link.title
+    and any standing: Standing {
+      ledger.stood(@id, at, standing)
+        and @votes == standing.votes
+        and @penalty == standing.penalty
+        and @second_chance == standing.second_chance
+        and @score == standing.score_by_formula(at)
+    }
+}
+
 pub fn view_of(ledger: Ledger, id: Str) -> LinkView { view_at(ledger, id, ledger.now) }
 
 pub fn view_at(ledger: Ledger, id: Str, at: Moment) -> LinkView {
+  proved require at <= ledger.now  // The answer for a later time could still change.
+  claim if succeeds { result.id == id and result.is_as_of(ledger, at) }
+  claim if fails {
+    every link: Candidate { not (link.id == id and ledger.had(link, at)) }
+  }
+
   Link { address, title, submitted_by, submitted_at } = error.found(ledger.link(id))
   standing = error.found(ledger.standing_at(id, at))
   LinkView {

@@ -74,3 +74,16 @@ pub fn rank(candidates: [Candidate], hidden: Set<Text>) -> List<Entry> {
 
   entries
 }
+
+// A link that's said to have found no room was beaten to every place that it could take.
+pub proof fn no_room_means_beaten(entries: [Entry], hidden: Set<Text>, link: Candidate) {
+  require entries.size <= 30, is_treated_fairly(link, entries, hidden)
+  require every entry in entries { entry.link != link }
+  claim if absence(entries, hidden, link) is some(:site_limit) {
+    entries.count(entry => entry.link.site == link.site and entry.link.score >= link.score) >= 3
+  }
+
+  claim if absence(entries, hidden, link) is some(:page_full) {
+    entries.count(entry => entry.link.score >= link.score) >= 30
+  }
+}
