@@ -85,8 +85,21 @@ data Placing is Json {
   reasons: List<Text>,
 }
 
+// This is the entry at `index`, with its link as it was at that time.
+spec fn Placing.shows(self, ledger: Ledger, at: Moment, entries: [Entry], index: Int) -> Bool {
+  0 <= index < entries.size
+    and @position == index + 1
+    and @left_out is none
+    and @link.id == entries[index].link.id
+    and @link.site == entries[index].link.site
+    and @link.score == entries[index].link.score
+    and @link.is_as_of(ledger, at)
+    and @reasons == reasons.for_score(@link) + reasons.for_position(entries, index)
+}
+
 fn placing_on_page(ledger: Ledger, at: Moment, entries: [Entry], index: Int) -> Placing {
-  proved require at <= ledger.now
+  proved require at <= ledger.now, 0 <= index < entries.size, ledger.had(entries[index].link, at)
+  claim succeeds and result.shows(ledger, at, entries, index)
 
   link = links.view_at(ledger, entries[index].link.id, at)
   Placing {
@@ -101,50 +114,43 @@ data PageView is Json { at: Moment, entries: List<Placing> }
 
 fn show_page(reader: IfSignedIn<Text>, request: Request, when: When) -> PageView {
   if when.at is some(at) { timekeeper.wait_until_final(at) }
-  database.read(request, state => {
-    at = state.ledger.final_time(when.at)
-    PageView { at, entries: placings_at(state.ledger, at, hidden_for(state, reader)) }
-  })
+  database.read(request, state => page_for(state, reader, when.at))
 }
 
-fn placings_at(ledger: Ledger, at: Moment, hidden: Set<Text>) -> List<Placing> {
-  proved require at <= ledger.now
-  claim succeeds and result.size == entries_at(ledger, at, hidden).size
-  claim succeeds and every i, placing in result {
-    placing == placing_on_page(ledger, at, entries_at(ledger, at, hidden), i)
+fn page_for(state: State, reader: IfSignedIn<Text>, asked: Moment?) -> PageView {
+  claim succeeds and result.at == (asked else state.ledger.now)
+  claim succeeds and {
+    entries = entries_at(state.ledger, result.at, hidden_for(state, reader))
+    result.entries.size == entries.size
+      and every i, placing in result.entries { placing.shows(state.ledger, result.at, entries, i) }
   }
 
-  claim succeeds and every i, placing in result {
-    link = entries_at(ledger, at, hidden)[i].link
-    placing.position == i + 1
-      and placing.link.is_as_of(ledger, at)
-      and (placing.link.id, placing.link.site, placing.link.score)
-        == (link.id, link.site, link.score)
-  }
-
-  entries = entries_at(ledger, at, hidden)
+  at = state.ledger.final_time(asked)
+  entries = entries_at(state.ledger, at, hidden_for(state, reader))
   var placings = List<Placing>()
   for index in 0..entries.size {
     invariant placings.size == index
-    invariant every i, placing in placings { placing == placing_on_page(ledger, at, entries, i) }
+    invariant every i, placing in placings { placing.shows(state.ledger, at, entries, i) }
 
-    placings.push(placing_on_page(ledger, at, entries, index))
+    placings.push(placing_on_page(state.ledger, at, entries, index))
   }
 
-  placings
+  PageView { at, entries: placings }
 }
 
 data Explanation is Json { at: Moment, placing: format.Flat<Placing> }
 
 fn explain(reader: IfSignedIn<Text>, request: Request, id: Str, when: When) -> Explanation {
   if when.at is some(at) { timekeeper.wait_until_final(at) }
-  database.read(request, state => {
-    at = state.ledger.final_time(when.at)
-    Explanation {
-      at,
-      placing: format.Flat(placing_of(state.ledger, id, at, hidden_for(state, reader))),
-    }
-  })
+  database.read(request, state => explanation_for(state, reader, id, when.at))
+}
+
+fn explanation_for(state: State, reader: IfSignedIn<Text>, id: Str, asked: Moment?) -> Explanation {
+  at = state.ledger.final_time(asked)
+  Explanation {
+    at,
+    placing: format.Flat(placing_of(state.ledger, id, at, hidden_for(state, reader))),
+  }
 }
 
 fn placing_of(ledger: Ledger, id: Str, at: Moment, hidden: Set<Text>) -> Placing {

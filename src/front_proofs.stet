@@ -65,3 +65,68 @@ pub proof fn later_changes_leave_the_entries_alone(
     entries_at(after, at, hidden),
   )
 }
+
+type Outcome<T> = replied(T) | refused(error.Error)
+
+fn outcome<T>(reply: fn() -> T fails error.Error) -> Outcome<T> {
+  :replied(reply() catch refusal { return :refused(refusal) })
+}
+
+// `after` is a later state than `before`, in which this reader hides the same sites.
+spec fn is_later(before: State, after: State, reader: IfSignedIn<Text>) -> Bool {
+  before.ledger.is_valid()
+    and after.ledger.is_valid()
+    and after.ledger.continues(before.ledger)
+    and identical(hidden_for(after, reader), hidden_for(before, reader))
+}
+
+// Asking later for a page's time gives the same page, with the same numbers and reasons.
+pub fn a_past_page_never_changes(
+  before: State,
+  after: State,
+  reader: IfSignedIn<Text>,
+  asked: Moment?,
+) -> ProofOnly<Bool> {
+  proved require is_later(before, after, reader)
+  claim succeeds and result
+
+  first = page_for(before, reader, asked)
+  again = page_for(after, reader, first.at)
+  spec hidden = hidden_for(before, reader)
+  proof later_changes_leave_the_entries_alone(before.ledger, after.ledger, first.at, hidden)
+  prove every i in 0..first.entries.size { again.entries[i] == first.entries[i] } by {
+    links.later_changes_leave_a_view_alone(
+      before.ledger,
+      after.ledger,
+      first.at,
+      first.entries[i].link,
+      again.entries[i].link,
+    )
+  }
+
+  proof_only(again == first)
+}
+
+// The same for an explanation, or the refusal of a link that hadn't been submitted yet.
+pub fn a_past_explanation_never_changes(
+  before: State,
+  after: State,
+  reader: IfSignedIn<Text>,
+  id: Str,
+  asked: Moment?,
+) -> ProofOnly<Bool> fails nothing {
+  proved require is_later(before, after, reader)
+  claim result
+
+  at = before.ledger.final_time(asked)
+  first = outcome(() => explanation_for(before, reader, id, asked))
+  again = outcome(() => explanation_for(after, reader, id, at))
+  spec hidden = hidden_for(before, reader)
+  prove if first is :replied(_) and again is :replied(_) {
+    entries_at(before.ledger, at, hidden) == entries_at(after.ledger, at, hidden)
+  } by {
+    later_changes_leave_the_entries_alone(before.ledger, after.ledger, at, hidden)
+  }
+
+  proof_only(identical(again, first))
+}

@@ -44,13 +44,29 @@ pub spec fn LinkView.is_as_of(self, ledger: Ledger, at: Moment) -> Bool {
     and @url == link.address.url
     and @site == link.address.site
     and @title == link.title
+    and @submitted_by == link.submitted_by
+    and @submitted_at == link.submitted_at
     and any standing: Standing {
       ledger.stood(@id, at, standing)
         and @votes == standing.votes
+        and @age_minutes == standing.minutes_old(at)
+        and @freshness == score.freshness_by_formula(standing.minutes_old(at))
         and @penalty == standing.penalty
         and @second_chance == standing.second_chance
         and @score == standing.score_by_formula(at)
     }
+}
+
+pub proof fn later_changes_leave_a_view_alone(
+  before: Ledger,
+  after: Ledger,
+  at: Moment,
+  first: LinkView,
+  again: LinkView,
+) {
+  require after.continues(before), at <= before.now, first.id == again.id
+  require first.is_as_of(before, at), again.is_as_of(after, at)
+  claim again == first
 }
 
 pub fn view_of(ledger: Ledger, id: Str) -> LinkView { view_at(ledger, id, ledger.now) }

@@ -59,11 +59,14 @@ pub fn Standing.score(self, at: Moment) -> Size {
 
 // The formula in README.md. Past pages depend on every number in it.
 pub spec fn Standing.score_by_formula(self, at: Moment) -> Int {
-  minutes = max((at - @aged_from).micros(), 0) / 60_000_000
-  @votes * freshness_by_formula(minutes) * (100 - (@penalty?.percent else 0)) / 100
+  @votes * freshness_by_formula(@minutes_old(at)) * (100 - (@penalty?.percent else 0)) / 100
 }
 
-spec fn freshness_by_formula(minutes: Int) -> Int {
+pub spec fn Standing.minutes_old(self, at: Moment) -> Int {
+  max((at - @aged_from).micros(), 0) / 60_000_000
+}
+
+pub spec fn freshness_by_formula(minutes: Int) -> Int {
   require minutes >= 0
 
   10_000 * 1440 * 1440 / ((1440 + minutes) * (1440 + minutes))
