@@ -5,6 +5,7 @@ import error
 import format
 import json { Json }
 import server/http { IfSignedIn, Request }
+import server/private_rows { Private }
 import server/verbs { Verbs }
 import ./access
 import ./ledger { Ledger }
@@ -12,7 +13,7 @@ import ./links { LinkView }
 import ./ranking { Absence, Candidate, Entry }
 import ./reasons
 import ./score
-import ./state { database, State }
+import ./state { database, HiddenSites, State }
 import ./timekeeper
 
 pub fn add_routes(edit router: http.Router<Text>) {

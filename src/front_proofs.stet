@@ -1,4 +1,5 @@
-// Proves that a past front page never changes. Nothing here runs.
+// Proves what a reader can rely on across requests: that a past page never changes, and that hidden
+// sites are obeyed and kept private. Nothing here runs.
 part of front
 
 // `entries_at` ends with this page, once it has got to this reach.
@@ -129,4 +130,42 @@ pub fn a_past_explanation_never_changes(
   }
 
   proof_only(identical(again, first))
+}
+
+pub fn a_hidden_site_is_never_shown(
+  edit state: State,
+  reader: IfSignedIn<Text>,
+  asked: Moment?,
+  sites: Set<Text>,
+) -> ProofOnly<Bool> {
+  claim succeeds and result
+
+  member = reader.caller else return proof_only(true)
+  state.hidden_sites.put(member.id, Private(member.id, HiddenSites { sites }))
+  page = page_for(state, reader, asked)
+  proof_only(every placing in page.entries { not sites.has(placing.link.site) })
+}
+
+// What `owner` hides makes no difference to anyone else's page, explanation or refusal.
+pub fn hidden_sites_are_private(
+  edit state: State,
+  reader: IfSignedIn<Text>,
+  id: Str,
+  asked: Moment?,
+  owner: Str,
+  row: Private<HiddenSites>?,
+) -> ProofOnly<Bool> fails nothing {
+  claim result
+
+  if reader.caller is some(member) and member.id == owner { return proof_only(true) }
+  page = outcome(() => page_for(state, reader, asked))
+  explanation = outcome(() => explanation_for(state, reader, id, asked))
+  match row {
+    some(sites) => state.hidden_sites.put(owner, sites)
+    none => state.hidden_sites.remove(owner)
+  }
+
+  page_again = outcome(() => page_for(state, reader, asked))
+  explanation_again = outcome(() => explanation_for(state, reader, id, asked))
+  proof_only(identical(page_again, page) and identical(explanation_again, explanation))
 }
