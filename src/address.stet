@@ -111,6 +111,12 @@ fn param_name(param: Str) -> Text { respell(param.cut('=').0, plus_is_space: tru
 // Gives a component one choice of percent escapes. A query may have a % that begins no escape, and
 // such a component is left as it is.
 fn respell(component: Str, plus_is_space: Bool) -> Text {
+  // Nothing is lost, so different components stay different.
+  claim match component.bytes.percent_decoded(plus_is_space) {
+    some(bytes) => result.bytes.percent_decoded(false) == some(bytes)
+    none => result == component
+  }
+
   decoded = component.bytes.percent_decode(plus_is_space) else return component
   decoded.percent_encode()
 }

@@ -185,6 +185,19 @@ pub data Submission { address: Address, title: Text, member_name: Text }
 // A submission is its member's vote. Returns the link's id, which is `new_id` unless the address
 // was already submitted.
 pub fn Ledger.submit(edit self, tx: Tx, new_id: Str, submission: Submission) -> Text {
+  claim if succeeds { @votes.row((result, tx.user_id)) is not none }
+
+  // It goes to a link with the same identity, and to a new one only if there was none.
+  claim if succeeds {
+    @links.row(result)?.address.identity == submission.address.identity
+  }
+
+  claim if succeeds {
+    every id: Text {
+      if (old @links).row(id)?.address.identity == submission.address.identity { result == id }
+    }
+  }
+
   Submission { address, title, member_name } = submission
   if @links.find(it => it.identity, address.identity) is some((id, _)) {
     @vote(tx, id)
@@ -201,6 +214,10 @@ pub fn Ledger.submit(edit self, tx: Tx, new_id: Str, submission: Submission) -> 
 
 // Does nothing if the member has already voted for this link.
 pub fn Ledger.vote(edit self, tx: Tx, id: Str) {
+  claim fails == ((old self).standing_at(id, old @now) is none)
+  claim if succeeds { @votes.row((id, tx.user_id)) is not none }
+  claim if (old @votes).row((id, tx.user_id)) is not none { identical(self, old self) }
+
   standing = @standing(id)
   if @votes.has((id, tx.user_id)) { return }
   @votes.insert((id, tx.user_id), Vote {})
@@ -209,6 +226,9 @@ pub fn Ledger.vote(edit self, tx: Tx, id: Str) {
 
 // Does nothing if the member has no vote on this link.
 pub fn Ledger.withdraw_vote(edit self, tx: Tx, id: Str) {
+  claim fails == ((old self).standing_at(id, old @now) is none)
+  claim if succeeds { @votes.row((id, tx.user_id)) is none }
+
   standing = @standing(id)
   if not @votes.has((id, tx.user_id)) { return }
   @votes.remove((id, tx.user_id))
