@@ -100,6 +100,7 @@ pub proof fn later_changes_leave_the_candidates_alone(
   claim after.candidates(since, at) == before.candidates(since, at)
   claim after.has_start_before(since) == before.has_start_before(since)
 
+  // Both lists have the same links, and only one order of those is sorted.
   prove every link: Candidate { after.had(link, at) == before.had(link, at) }
 
   same_members_sorted(after.candidates(since, at), before.candidates(since, at), is_older)
