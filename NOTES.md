@@ -12,25 +12,31 @@ The spec leaves these open. Each says what the program does until the owner deci
   link keeps its age until a moderator gives it a second chance.
 - **Who is a member?** Anyone who signs up. Nothing stops one person from having several accounts,
   each with its own vote.
+- **Should stored links be merged when tidying improves?** They aren't. A link keeps the tidied form
+  that it was saved with, so one that was saved with `;jsessionid=` in its path no longer takes
+  repeat submissions. For that reason three rare spellings are still left as duplicates: other
+  percent escapes within a `#/` or `#!` fragment, a bare `%` for `%25` in a query, and `index.html/`.
 
 ## Rules that must always hold
 1. I count for at most one vote on a link, however often and under whatever spelling I submit it or
    vote for it.
 2. Spellings of one address are one link, and two different pages are never merged.
 3. A link's score never rises just because time has passed.
-4. A past front page never changes, whatever anyone does later.
+4. A past front page or its explanation never changes, whatever anyone does later.
 5. No site has more than its share of a front page.
 6. I never see a site that I've hidden on my front page, and nobody else can see or change what I
    hide.
 7. Only a moderator can penalize a link or give it a second chance.
+8. A link gets at most one second chance, and nothing else makes it new again.
 
 ## Other rules
 **Addresses**
 - An address is http or https, of at most 2,048 bytes, with no user name. A host that isn't ASCII has
   to be sent in its `xn--` form.
 - These don't make an address different: http or https, `www.`, the host's case or final dot, the
-  usual port, `.` and `..` segments, a final slash or `index.html`, percent escapes, the order of
-  differently named parameters, tracking and session parameters, and a fragment.
+  usual port, `.` and `..` segments, a final slash, `index.html` or `index.htm`, percent escapes,
+  the order of differently named parameters, `?a` for `?a=`, the tracking and session parameters
+  that are listed in src/address.stet, and a fragment.
 - A fragment that begins with `#/` or `#!` does, since it chooses the page. So does a parameter such
   as `ref` or `si`, which is only tracking on some sites.
 - A tracking parameter ends at a `;` as well as an `&`, so `?PHPSESSID=x;topic=7` is `?topic=7`.

@@ -49,14 +49,20 @@ took about 20 ms for 20,000 links, and 90 ms for 100,000.
 
 ## What's proved, and what's only tested
 
-The proofs about stored data cover every route, and take the store's own code on trust.
+The proofs about stored data cover every route. They take the store's own code on trust, are about
+calls that return, and assume that the data was written by this program. A proof about a reply stops
+at the value that a handler's helper builds. Signing in, calling that helper and writing the JSON
+are only tested.
 
-| Rule | Proved | Only tested |
+| Rule | Proved | Only tested, or checked as it runs |
 |-|-|-|
-| One vote for each member | A link's recorded votes are the number of members who vote for it, and a member changes only their own vote | That a submission or a vote is counted, also with races and crashes |
-| Spellings are merged | Nothing. The store checks at each change that no two links have the same tidied address | Which addresses count as the same, and which site each is from |
-| Age never raises a score | With its votes and moderation unchanged, a link's score is never higher at a later time | The formula's exact numbers |
-| A past page never changes | Links are never edited, and history is only added after the latest time that was saved. A link's votes and moderation at a time depend only on its history up to then | That a page is built from just that history, and only for a time that's been saved. It's compared with a slow model, and tried with crashes and a clock that's set back |
-| The page is fair | Given the scored links, it's in order, has at most 30 with at most 3 from a site, and leaves one out only if it's fully penalized, hidden, or beaten to every place that it could take | Finding the links to score, and the reasons that are given |
-| Hidden sites | The page has no link from the hidden sites that it's given, and a member changes only their own | That it's given that reader's, and that nobody else can tell what they are |
-| Moderation | Only a moderator changes a link's penalty or restarts its age | One second chance for each link, and that only the admin appoints moderators |
+| One vote for each member | A link's recorded votes are the number of members who vote for it, and a member changes only their own vote. A vote on an existing link is recorded, and a repeat changes nothing. A submission that succeeds leaves its member's vote | That the routes accept a valid submission or vote, also with races and crashes |
+| Spellings are merged | Given an address's tidied form, a submission joins the link that has that form, and never another. Respelling the percent escapes in a path's segment or a parameter loses nothing | Which addresses count as the same, on generated spellings and a second copy of the tracking names, and which site each is from. The store checks at each change that no two links have the same form |
+| Age never raises a score | A score is exactly what the formula above gives. With its votes and moderation unchanged, it's never higher at a later time | |
+| A past page never changes | No change edits a link, or the history up to the latest time that was saved. After any number of changes, a page or a link's explanation for such a time is the same, numbers and reasons included, for a reader who hides the same sites. Each link is shown as it was at that time, and no route can build a page or a link's view for a later one | That a request waits until its time is final. If it didn't, a check on every call would refuse it. That what was saved survives crashes, a full disk and a clock that's set back |
+| The page is fair | It's in order, has no link twice, and has at most 30 with at most 3 from a site. Of all the links there were, it leaves one out only if it's fully penalized, hidden, or beaten to every place that it could take. An explanation gives the link's position on that page, or a true cause for its absence | The wording of the reasons, and their counts of links that were passed. Pages and explanations are also compared with a slow model |
+| Hidden sites | A reader's page has no link from a site that they've saved as hidden, and a member changes only their own. What one member hides makes no difference to anyone else's page or explanation, or to a refusal of one | That hiding a host saves its site, that an explanation uses the reader's hidden sites, and that no other route reveals them. Timing is neither proved nor tested |
+| Moderation | Only a moderator changes a link's penalty or restarts its age. Its age restarts only at a second chance, and it gets at most one. Only the admin's requests change a role | That a moderator's valid request takes effect |
+
+A page's proofs start at `page_for` in src/front.stet and in src/front_proofs.stet, and the rules about
+stored data at `check_rules` in src/ledger.stet.
