@@ -153,6 +153,18 @@ test "the last page that was saved is served while the disk is full" {
   })
 }
 
+test "the page is current again as soon as a full disk has room" {
+  with_server(() => {
+    _ = add_link(sign_up("ann"), "https://kites.example")
+    set_disk_fault(:full)
+    wait(70s)
+    set_disk_fault(:ok)
+    wait(5s)
+    expect Clock.now() - time_of(anonymous().get("/front")) < 2s
+    expect anonymous().get("/front?at={Clock.now() - 3s}").status() == 200
+  })
+}
+
 test "a time that's in the future or malformed is refused" {
   with_server(() => {
     expect anonymous().get("/front?at=9999-01-01T00:00:00Z").text_at("error") == "future"
