@@ -165,6 +165,21 @@ test "the page is current again as soon as a full disk has room" {
   })
 }
 
+type OutageSeconds = Int where 2 <= it <= 300
+
+test "however the disk fails, and for however long, the page is current once it works" (
+  seconds: OutageSeconds,
+  is_full: Bool,
+) {
+  with_server(() => {
+    set_disk_fault(if is_full { :full } else { :error })
+    wait(1s * seconds)
+    set_disk_fault(:ok)
+    wait(5s)
+    expect Clock.now() - time_of(anonymous().get("/front")) < 2s
+  })
+}
+
 test "a time that's in the future or malformed is refused" {
   with_server(() => {
     expect anonymous().get("/front?at=9999-01-01T00:00:00Z").text_at("error") == "future"
