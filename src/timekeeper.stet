@@ -16,7 +16,9 @@ pub fn add_task(edit router: http.Router<Text>) { router.background(keep_time) }
 
 fn keep_time() {
   loop {
-    database.change(rules.no_caller(), (state, tx) => state.ledger.catch_up(tx))
+    // The store logs why a change fails, and the next tick makes up for it. If this task failed
+    // too, it could be a minute before it was started again.
+    database.change(rules.no_caller(), (state, tx) => state.ledger.catch_up(tx)) catch _ {}
     if tasks.sleep(tick) is not :woke { return }
   }
 }
