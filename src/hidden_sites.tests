@@ -45,6 +45,15 @@ test "a member hides at most 1,000 sites, and only real host names" {
   })
 }
 
+test "a host that's too long to hide isn't accepted" {
+  with_server(() => {
+    (ann, longest) = (sign_up("ann"), "{"a".repeat(249)}.com")
+    expect scene.submit(ann, "https://a{longest}/").status() == 400
+    expect scene.submit(ann, "https://{longest}/").status() == 201
+    expect ann.put("/hidden-sites/{longest}", "").status() == 204
+  })
+}
+
 test "nobody else can tell what Ann hides" {
   two_worlds.run(with_server, worlds => {
     (ann, bo) = (sign_up("ann"), sign_up("bo"))
