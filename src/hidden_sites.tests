@@ -54,6 +54,28 @@ test "a host that's too long to hide isn't accepted" {
   })
 }
 
+type LabelSize = Int where 1 <= it <= 300
+
+test "whatever link is accepted, it can be hidden by its host or by its shown site" (
+  size: LabelSize,
+) {
+  with_server(() => {
+    (ann, label) = (sign_up("ann"), "a".repeat(size))
+    hosts = ["{label}", "{label}.com.", "www.{label}.co.uk", "{label}.b.com", "[::{size}]"]
+    for host in hosts {
+      link = scene.submit(ann, "https://{host}/")
+      if link.status() == 400 and size > 200 { continue }
+      for name in [host, link.text_at("site")] {
+        path = "/hidden-sites/{name.percent_encode()}"
+        expect ann.put(path, "").status() == 204
+        expect not ids_on(ann.get("/front")).has(link.text_at("id"))
+        expect ann.delete(path).status() == 204
+        expect ids_on(ann.get("/front")).has(link.text_at("id"))
+      }
+    }
+  })
+}
+
 test "nobody else can tell what Ann hides" {
   two_worlds.run(with_server, worlds => {
     (ann, bo) = (sign_up("ann"), sign_up("bo"))
