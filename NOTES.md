@@ -31,8 +31,8 @@ The spec leaves these open. Each says what the program does until the owner deci
 
 ## Other rules
 **Addresses**
-- An address is http or https, of at most 2,048 bytes, with no user name. A host that isn't ASCII has
-  to be sent in its `xn--` form.
+- An address is http or https, of at most 2,048 bytes, with no user name. A host has at most 253
+  bytes, and one that isn't ASCII has to be sent in its `xn--` form.
 - These don't make an address different: http or https, `www.`, the host's case or final dot, the
   usual port, `.` and `..` segments, a final slash, `index.html` or `index.htm`, percent escapes,
   the order of differently named parameters, `?a` for `?a=`, the tracking and session parameters

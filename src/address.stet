@@ -30,8 +30,12 @@ pub fn tidy(written: Str) -> Address? {
   }
 }
 
+// DNS has no longer name.
+const max_host_size = 253
+
 fn tidy_host(parts: url.Parts) -> Text? {
   host = try parts.normalized_host()
+  if host.size > max_host_size { return none }
   match try Url.host_kind(host) {
     :name | :v4(_) => host
     :v6(high, low) => "[{ipv6_groups(high)}:{ipv6_groups(low)}]"

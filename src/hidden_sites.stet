@@ -17,14 +17,13 @@ pub fn add_routes(edit router: http.Router<Text>) {
 
 const max_hidden_sites = 1000
 
-type Host = Text where it.size <= 253
 data SitesView is Json { sites: List<Text> }
 
 fn list(caller: SignedIn<Text>) -> SitesView {
   SitesView { sites: access.sites_hidden_by(database.state(), caller.id).keys() }
 }
 
-fn hide(caller: SignedIn<Text>, request: Request, host: Host) -> Response {
+fn hide(caller: SignedIn<Text>, request: Request, host: Str) -> Response {
   site = site_of(host)
   database.write(request, caller, (state, tx) => {
     var sites = access.sites_hidden_by(state, tx.user_id)
@@ -37,7 +36,7 @@ fn hide(caller: SignedIn<Text>, request: Request, host: Host) -> Response {
   })
 }
 
-fn unhide(caller: SignedIn<Text>, request: Request, host: Host) -> Response {
+fn unhide(caller: SignedIn<Text>, request: Request, host: Str) -> Response {
   site = site_of(host)
   database.write(request, caller, (state, tx) => {
     var sites = access.sites_hidden_by(state, tx.user_id)

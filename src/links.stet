@@ -104,7 +104,7 @@ fn submit(caller: SignedIn<Text>, request: Request, sent: SentLink) -> Response 
   tidied = error.check_field(
     "url",
     address.tidy(sent.url),
-    "must be an http or https address, with an ASCII host and no user name",
+    "must be an http or https address, with a valid ASCII host and no user name",
   )
 
   rate.enforce(daily_quota, caller.id)
