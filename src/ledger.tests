@@ -80,3 +80,29 @@ test "a second chance can be granted, and never taken back or granted again" {
   again = Standing { votes: 1, aged_from: later, second_chance: SecondChance { at: later, by: "" } }
   expect not keeps_its_age(granted, each(again, Standing { ..granted, second_chance: none }), later)
 }
+
+fn submit_as(edit ledger: Ledger, member: Str, new_id: Str, saved: Address) -> Text {
+  submission = Submission { address: saved, title: "Kites", member_name: member }
+  ledger.submit(saved_state.fake_tx(member, start), new_id, submission)
+}
+
+fn tidied(written: Str) -> Address { address.tidy(written) else panic("it's a valid address") }
+
+// An earlier release left a session in the path.
+fn saved_with_session(session: Str) -> Address {
+  Address {
+    url: "https://example.com/kites;jsessionid={session}",
+    identity: "example.com/kites%3Bjsessionid%3D{session}?",
+    site: "example.com",
+  }
+}
+
+test "a link that was saved before tidying improved still takes repeats" {
+  var ledger = Ledger {}
+  _ = submit_as(edit ledger, "ann", "kites", saved_with_session("A1"))
+  for member in ["ann", "bo"] {
+    expect submit_as(edit ledger, member, member, tidied(saved_with_session("A1").url)) == "kites"
+  }
+
+  expect ledger.standing("kites").votes == 2
+}
