@@ -198,6 +198,16 @@ pub fn Ledger.submit(edit self, tx: Tx, new_id: Str, submission: Submission) -> 
     }
   }
 
+  // Nor is a page that's already here added again, however its link was tidied when it was saved.
+  claim if succeeds {
+    every id: Text {
+      if (old @links).row(id) is some(link)
+          and address.tidy(link.address.url)?.identity == submission.address.identity {
+        (old @links).row(result) is not none
+      }
+    }
+  }
+
   Submission { address, title, member_name } = submission
   if @links.find(it => it.identity, address.identity) is some((id, _)) {
     @vote(tx, id)
