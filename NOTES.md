@@ -12,9 +12,9 @@ The spec leaves these open. Each says what the program does until the owner deci
   link keeps its age until a moderator gives it a second chance.
 - **Who is a member?** Anyone who signs up. Nothing stops one person from having several accounts,
   each with its own vote.
-- **Should stored links be merged when tidying improves?** They aren't. A link keeps the tidied form
-  that it was saved with, so one that was saved with `;jsessionid=` in its path no longer takes
-  repeat submissions. For that reason three rare spellings are still left as duplicates: other
+- **Should stored links be merged when tidying improves?** They aren't. If two turn out to be the same
+  page, both stay, each with its own votes and penalty. Repeats go to the one that was saved in
+  today's form, or else to the oldest. Three rare spellings are still left as duplicates: other
   percent escapes within a `#/` or `#!` fragment, a bare `%` for `%25` in a query, and `index.html/`.
 
 ## Rules that must always hold

@@ -17,10 +17,20 @@ import ./score { Penalty, SecondChance, Standing }
 // A link is as its first submission made it.
 pub data Link { address: Address, title: Text, submitted_by: Text, submitted_at: Moment }
 
-data LinkIndexes { identity: store.Index<Text> }
+// The identity that the link would get now. It's not the saved one if tidying has since improved.
+fn Link.identity_today(self) -> Text? { address.tidy(@address.url)?.identity }
+
+// The indexes are built at each start. Several links may have the same key in `retidied`, if they
+// were taken for different pages when they were saved.
+data LinkIndexes { identity: store.Index<Text>, retidied: store.Index<Text> }
 
 LinkIndexes is store.Indexes<Text, Link> {
-  fn add_keys(edit self, _id: Text, link: Link) { @identity.add_unique(link.address.identity) }
+  fn add_keys(edit self, _id: Text, link: Link) {
+    @identity.add_unique(link.address.identity)
+    if link.identity_today() is some(today) and today != link.address.identity {
+      @retidied.add(today)
+    }
+  }
 }
 
 data Vote {}
@@ -180,6 +190,12 @@ fn Ledger.record(edit self, tx: Tx, id: Str, standing: Standing) {
   @history.insert((id, @now), Standing { ..standing, votes: @votes.count_under(id) })
 }
 
+// A link that was saved with this identity comes first, and then the oldest that has it today.
+fn Ledger.id_with(self, identity: Str) -> Text? {
+  if @links.find(it => it.identity, identity) is some((id, _)) { return id }
+  @links.all_with_key(it => it.retidied, identity).limit(1).keys().first()
+}
+
 pub data Submission { address: Address, title: Text, member_name: Text }
 
 // A submission is its member's vote. Returns the link's id, which is `new_id` unless the address
@@ -189,7 +205,9 @@ pub fn Ledger.submit(edit self, tx: Tx, new_id: Str, submission: Submission) -> 
 
   // It goes to a link with the same identity, and to a new one only if there was none.
   claim if succeeds {
-    @links.row(result)?.address.identity == submission.address.identity
+    @links.row(result) is some(link)
+      and (link.address.identity == submission.address.identity
+        or link.identity_today() == submission.address.identity)
   }
 
   claim if succeeds {
@@ -202,14 +220,14 @@ pub fn Ledger.submit(edit self, tx: Tx, new_id: Str, submission: Submission) -> 
   claim if succeeds {
     every id: Text {
       if (old @links).row(id) is some(link)
-          and address.tidy(link.address.url)?.identity == submission.address.identity {
+          and link.identity_today() == submission.address.identity {
         (old @links).row(result) is not none
       }
     }
   }
 
   Submission { address, title, member_name } = submission
-  if @links.find(it => it.identity, address.identity) is some((id, _)) {
+  if @id_with(address.identity) is some(id) {
     @vote(tx, id)
     return id
   }

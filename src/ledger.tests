@@ -106,3 +106,20 @@ test "a link that was saved before tidying improved still takes repeats" {
 
   expect ledger.standing("kites").votes == 2
 }
+
+test "of links that now prove to be one page, the tidiest takes repeats, or else the oldest" {
+  var ledger = Ledger {}
+  plain = tidied("https://example.com/kites")
+  _ = submit_as(edit ledger, "ann", "1", saved_with_session("B"))
+  _ = submit_as(edit ledger, "bo", "2", saved_with_session("A"))
+  expect submit_as(edit ledger, "cy", "3", plain) == "1"
+
+  ledger.links.insert("4", Link {
+    address: plain,
+    title: "",
+    submitted_by: "",
+    submitted_at: start,
+  })
+
+  expect ledger.id_with(plain.identity) == "4"
+}
