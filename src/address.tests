@@ -113,6 +113,22 @@ test "what follows a tracking parameter and a semicolon still chooses the page" 
   expect tidied("https://a.example/?q=a;utm_source").url == "https://a.example/?q=a;utm_source"
 }
 
+test "tracking is stripped after a semicolon, and from a fragment that chooses the page" {
+  for (written, expected) in [
+    ("?topic=7.0;PHPSESSID=ab", "?topic=7.0"),
+    ("?board=1;PHPSESSID=ab;topic=7", "?board=1;topic=7"),
+    ("?utm_source=mail&amp;utm_medium=rss", ""),
+    ("?amp&v=1&amp;utm_medium=rss", "?amp&v=1"),
+    ("#/kites/2?utm_source=mail", "#/kites/2"),
+    ("#!/kites?fbclid=x&id=2", "#!/kites?id=2"),
+    ("#/?utm_source=mail", ""),
+    ("#/?id=2", "#/?id=2"),
+  ] {
+    address = tidied("https://a.example/{written}")
+    expect address.url == "https://a.example/{expected}" and address == tidied(address.url)
+  }
+}
+
 test "a session in the path is stripped, and nothing else there is" {
   for (path, expected) in [
     ("/topic.jsp;jsessionid=AB12?id=7", "/topic.jsp?id=7"),
