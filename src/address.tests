@@ -73,7 +73,7 @@ test "anything but a plain web address is refused" {
 
 const pieces: List<Text> = [
   "/", ".", "..", "?", "&", "=", "#", "!", "%", "%2e", "%2F", "+", " ", "é", "a", "index.html",
-  "utm_a", ";", ";jsessionid=",
+  "utm_a", ";", ";jsessionid=", "amp;", "#/",
 ]
 
 test "tidying a tidy address changes nothing" (picks: List<u8>, rest: Text) {
@@ -90,6 +90,7 @@ test "two spellings have one identity exactly when they're of the same page" (se
     address = tidied(spellings.any_spelling(edit rng, page))
     expect tidied(spellings.any_spelling(edit rng, page)).identity == address.identity
     expect tidied(address.url) == address
+    expect not address.url.contains("PHPSESSID") and not address.url.contains("utm_id")
     expect pages.get_or_insert(address.identity, page) == page
   }
 }

@@ -9,6 +9,7 @@ pub data Page {
   segments: List<Text>,
   params: List<(Text, Text)>,  // in the order of their names
   route: Text,
+  route_params: List<(Text, Text)>,
 }
 
 // These are written out again, so that an edit to the program's lists fails a test.
@@ -29,15 +30,21 @@ const words: List<Text> = [
 
 fn pick(edit rng: Rng, choices: [Text]) -> Text { choices[rng.below(choices.size)] }
 
+fn any_params(edit rng: Rng, max_count: Int) -> List<(Text, Text)> {
+  List
+    .filled_by(rng.below(max_count + 1), _ => (pick(edit rng, words), pick(edit rng, words)))
+    .sorted_by(param => param.0[..])
+}
+
 pub fn any_page(edit rng: Rng) -> Page {
+  route = pick(edit rng, ["", "", "", "#/a", "#/A", "#!a"])
   Page {
     host: pick(edit rng, hosts),
     port: pick(edit rng, ["", "", "", ":8080", ":81"]),
     segments: List.filled_by(rng.below(3), _ => pick(edit rng, words)),
-    params: List
-      .filled_by(rng.below(3), _ => (pick(edit rng, words), pick(edit rng, words)))
-      .sorted_by(param => param.0[..]),
-    route: pick(edit rng, ["", "", "", "#/a", "#/A", "#!a"]),
+    params: any_params(edit rng, 2),
+    route,
+    route_params: any_params(edit rng, if route.is_empty() { 0 } else { 2 }),
   }
 }
 
@@ -52,7 +59,13 @@ pub fn any_spelling(edit rng: Rng, page: Page) -> Text {
   }
 
   path += pick(edit rng, ["", "/", "/index.html", "/index.htm", "/;jsessionid=AB12"])
-  fragment = if page.route.is_empty() { pick(edit rng, ["", "#", "#top"]) } else { page.route }
+  route = if page.route.is_empty() { pick(edit rng, ["#", "#top", "#/"]) } else { page.route }
+  fragment = if page.route.is_empty() and rng.below(2) == 0 {
+    ""
+  } else {
+    route + any_query(edit rng, page.route_params)
+  }
+
   "{scheme}://{host}{port}{path}{any_query(edit rng, page.params)}{fragment}"
 }
 
@@ -70,6 +83,12 @@ fn any_query(edit rng: Rng, params: [(Text, Text)]) -> Text {
   }
 
   for _ in 0..rng.below(3) { parts.insert(rng.below(parts.size + 1), any_noise(edit rng)) }
+  for edit part in parts {
+    if not part.is_empty() {
+      part += pick(edit rng, ["", "", ";PHPSESSID=1", "&amp;utm_id=1"])
+    }
+  }
+
   if parts.is_empty() { "" } else { "?{parts.join("&")}" }
 }
 
