@@ -37,10 +37,10 @@ The spec leaves these open. Each says what the program does until the owner deci
   usual port, `.` and `..` segments, a final slash, `index.html` or `index.htm`, percent escapes,
   the order of differently named parameters, `?a` for `?a=`, the tracking and session parameters
   that are listed in src/address.stet, and a fragment.
-- A fragment that begins with `#/` or `#!` does, since it chooses the page. So does a parameter such
-  as `ref` or `si`, which is only tracking on some sites.
-- A tracking parameter ends at a `;` as well as an `&`, so `?PHPSESSID=x;topic=7` is `?topic=7`.
-  In a path, only `;jsessionid=` is a session parameter.
+- A fragment that begins with `#/` or `#!` does, since it chooses the page, and its own `?` part is
+  tidied as a query is. So does a parameter such as `ref` or `si`, which is only tracking on some sites.
+- A tracking parameter may be set off by `;` or `&amp;` as well as `&`, so `?PHPSESSID=x;topic=7` and
+  `?topic=7;PHPSESSID=x` are `?topic=7`. In a path, only `;jsessionid=` is a session parameter.
 - No address is ever fetched, so a redirect or a shortened address is a link of its own.
 - A link keeps the first submission's title, and its address less the noise. Neither can be edited,
   and a link can't be deleted. A title or a reason is one line of at most 300 characters.

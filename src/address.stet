@@ -19,13 +19,12 @@ pub fn tidy(written: Str) -> Address? {
   usual_port = if scheme == "http" { 80 } else { 443 }
   port = if parts.port is some(number) and number != usual_port { ":{number}" } else { "" }
   path = tidy_path(parts.path)
-  params = (parts.query else "").split('&').filter_map(param => without_tracking(param))
-  query = if params.is_empty() { "" } else { "?{params.join("&")}" }
-  route = if parts.fragment is some(fragment) and is_route(fragment) { "#{fragment}" } else { "" }
+  query = tidy_query(parts.query)
+  route = tidy_route(parts.fragment else "")
 
   Address {
     url: "{scheme}://{host}{port}{path}{query}{route}",
-    identity: "{without_www(host)}{port}{path_identity(path)}?{query_identity(params)}{route}",
+    identity: "{without_www(host)}{port}{path_identity(path)}?{query_identity(query)}{route_identity(route)}",
     site: if Url.host_kind(host) is some(:name) { without_www(site.of_name(host)) } else { host },
   }
 }
@@ -82,17 +81,44 @@ fn is_tracking(param: Str) -> Bool {
   tracking_names.has(name) or tracking_prefixes.any(prefix => name.starts_with(prefix))
 }
 
+// The result begins with `?`, unless nothing is left.
+fn tidy_query(query: Str?) -> Text {
+  params = (query else "").split('&').filter_map(param => without_tracking(param))
+  if params.is_empty() { "" } else { "?{params.join("&")}" }
+}
+
 // Returns none if nothing is left. Some forums separate parameters with `;`, as in
-// `?PHPSESSID=x;topic=7`, so what follows one may choose the page.
-fn without_tracking(param: Str) -> Str? {
-  var rest = param
-  while is_tracking(rest.cut(';').0) { rest = try rest.cut(';').1 }
+// `?PHPSESSID=x;topic=7`, so each part is judged by itself.
+fn without_tracking(param: Str) -> Text? {
+  var kept = List<Str>()
+  for part in param.split(';') {
+    // An address that was copied from HTML has `&amp;` for `&`.
+    if is_tracking(part) and kept == ["amp"] { kept.clear() }
+
+    // A word with no `=` may be the rest of a value, as in `?q=a;utm_source`.
+    if not is_tracking(part) or not (kept.is_empty() or part.has('=')) { kept.push(part) }
+  }
+
+  rest = kept.join(";")
   if rest.is_empty() { none } else { rest }
 }
 
 // A fragment is a place within a page, except where a site's scripts use it to choose the page.
-fn is_route(fragment: Str) -> Bool {
-  fragment.size > 1 and (fragment.starts_with("/") or fragment.starts_with("!"))
+// Then it's a route, which has a path and a query of its own. The result is empty, or begins with
+// `#`.
+fn tidy_route(fragment: Str) -> Text {
+  (path, query) = fragment.cut('?')
+  route = "{path}{tidy_query(query)}"
+  if route.size > 1 and (route.starts_with("/") or route.starts_with("!")) {
+    "#{route}"
+  } else {
+    ""
+  }
+}
+
+fn route_identity(route: Str) -> Text {
+  (path, query) = route.cut('?')
+  if query is some(params) { "{path}?{query_identity(params)}" } else { path }
 }
 
 fn path_identity(path: Str) -> Text {
@@ -103,8 +129,10 @@ fn path_identity(path: Str) -> Text {
 }
 
 // The sort is stable, since the order of a repeated parameter's values can matter.
-fn query_identity(params: [Str]) -> Text {
-  params
+fn query_identity(query: Str) -> Text {
+  query.trim_prefix("?")
+    .split('&')
+    .filter(param => not param.is_empty())
     .sorted_by(param => param_name(param))
     .map(param => "{param_name(param)}={respell(param.cut('=').1 else "", plus_is_space: true)}")
     .join("&")
