@@ -25,6 +25,17 @@ test "spellings of one address have one identity" {
   expect tidied("{origin}{path}{query}").identity == identity
 }
 
+test "escapes in a route, a bare % and a slash after index.html make no difference" {
+  for (one, other) in [
+    ("#/é(b)", "#/%c3%a9%28b%29"),
+    ("?q=100%+off", "?q=100%25%20off"),
+    ("a/index.html/", "a"),
+  ] {
+    expect tidied("https://a.example/{one}").identity
+      == tidied("https://a.example/{other}").identity
+  }
+}
+
 test "different pages have different identities" {
   pages = [
     "example.com/", "example.org/", "blog.example.com/", "example.com:8080/", "www.com/", "com/",
