@@ -9,6 +9,7 @@ pub data Page {
   segments: List<Text>,
   params: List<(Text, Text)>,  // in the order of their names
   route: Text,
+  route_segments: List<Text>,
   route_params: List<(Text, Text)>,
 }
 
@@ -26,6 +27,7 @@ const hosts: List<Text> = ["a.example", "b.a.example", "wwwa.example", "a.exampl
 
 const words: List<Text> = [
   "a", "A", "a b", "a+b", "a/a", "a?a", "a=a", "a&a=a", "a#a", "%61", "é", "index.php", "xutm_a",
+  "1%",
 ]
 
 fn pick(edit rng: Rng, choices: [Text]) -> Text { choices[rng.below(choices.size)] }
@@ -44,6 +46,10 @@ pub fn any_page(edit rng: Rng) -> Page {
     segments: List.filled_by(rng.below(3), _ => pick(edit rng, words)),
     params: any_params(edit rng, 2),
     route,
+    route_segments: List.filled_by(
+      if route.is_empty() { 0 } else { rng.below(2) },
+      _ => pick(edit rng, words),
+    ),
     route_params: any_params(edit rng, if route.is_empty() { 0 } else { 2 }),
   }
 }
@@ -58,8 +64,11 @@ pub fn any_spelling(edit rng: Rng, page: Page) -> Text {
     path += pick(edit rng, ["/", "/", "/./", "/x/../"]) + escaped(edit rng, segment, "%20")
   }
 
-  path += pick(edit rng, ["", "/", "/index.html", "/index.htm", "/;jsessionid=AB12"])
-  route = if page.route.is_empty() { pick(edit rng, ["#", "#top", "#/"]) } else { page.route }
+  path += pick(edit rng, [
+    "", "/", "/index.html", "/index.htm", "/index.html/", "/;jsessionid=AB12",
+  ])
+  var route = if page.route.is_empty() { pick(edit rng, ["#", "#top", "#/"]) } else { page.route }
+  for segment in page.route_segments { route += "/{escaped(edit rng, segment, "%20")}" }
   fragment = if page.route.is_empty() and rng.below(2) == 0 {
     ""
   } else {
@@ -104,6 +113,7 @@ fn escaped(edit rng: Rng, word: Str, space: Str) -> Text {
     escape = "{char}".bytes.map(byte => "%{Int(byte).hex(2)}").join("")
     plain = match char {
       ' ' => "{space}"
+      '%' if word == "1%" => "%"  // It begins no escape.
       '/' | '?' | '#' | '&' | '=' | '+' | '%' => escape
       else => "{char}"
     }
