@@ -14,8 +14,7 @@ The spec leaves these open. Each says what the program does until the owner deci
   each with its own vote.
 - **Should stored links be merged when tidying improves?** They aren't. If two turn out to be the same
   page, both stay, each with its own votes and penalty. Repeats go to the one that was saved in
-  today's form, or else to the oldest. Three rare spellings are still left as duplicates: other
-  percent escapes within a `#/` or `#!` fragment, a bare `%` for `%25` in a query, and `index.html/`.
+  today's form, or else to the oldest.
 
 ## Rules that must always hold
 1. I count for at most one vote on a link, however often and under whatever spelling I submit it or

@@ -117,25 +117,40 @@ fn tidy_route(fragment: Str) -> Text {
 }
 
 fn route_identity(route: Str) -> Text {
-  (path, query) = route.cut('?')
-  if query is some(params) { "{path}?{query_identity(params)}" } else { path }
+  (path, query) = (route.strip_prefix("#") else return "").cut('?')
+  "#{respelled_segments(path).join("/")}?{query_identity(query else "")}"
 }
 
 fn path_identity(path: Str) -> Text {
-  var segments = path.split('/').map(segment => respell(segment, plus_is_space: false))
-  if segments.last() is some("index.html" | "index.htm") { _ = segments.pop() }
-  while segments.last() is some("") { _ = segments.pop() }
+  var segments = respelled_segments(path)
+  while segments.last() is some("" | "index.html" | "index.htm") { _ = segments.pop() }
   segments.join("/")
+}
+
+fn respelled_segments(path: Str) -> List<Text> {
+  path.split('/').map(segment => respell(segment, plus_is_space: false))
 }
 
 // The sort is stable, since the order of a repeated parameter's values can matter.
 fn query_identity(query: Str) -> Text {
-  query.trim_prefix("?")
+  escape_bare_percents(query.trim_prefix("?"))
     .split('&')
     .filter(param => not param.is_empty())
     .sorted_by(param => param_name(param))
     .map(param => "{param_name(param)}={respell(param.cut('=').1 else "", plus_is_space: true)}")
     .join("&")
+}
+
+// A % that begins no escape stands for itself.
+fn escape_bare_percents(text: Str) -> Text {
+  (first, rest) = text.cut('%')
+  var escaped: Text = first
+  for piece in (rest else return escaped).split('%') {
+    is_escape = piece.size >= 2 and piece.bytes[..2].parse_digits(16) is not none
+    escaped += if is_escape { "%{piece}" } else { "%25{piece}" }
+  }
+
+  escaped
 }
 
 fn param_name(param: Str) -> Text { respell(param.cut('=').0, plus_is_space: true) }
