@@ -17,6 +17,11 @@ test "noise is stripped from the address that readers get" {
   }
 }
 
+test "a second # in a route is left as it was written" {
+  written = "https://a.example/{each("#/guide#install", "#/#kites:a.example", "#/%23kites#top")}"
+  expect tidied(" {written} ").url == written
+}
+
 test "spellings of one address have one identity" {
   identity = tidied("https://example.com/Kite_(toy)?a=1&b=x+y").identity
   origin = each("http://example.com", "https://WWW.example.com:443", "http://example.com.:80")
