@@ -99,6 +99,14 @@ test "tidying a tidy address changes nothing" (picks: List<u8>, rest: Text) {
   }
 }
 
+const plain_pieces: List<Text> = ["/a", "?a", "&a", "=a", "#/a", "+", ";a", ":", "@", "%23", "%2f"]
+
+test "an address with no noise reaches readers exactly as it was written" (picks: List<u8>) {
+  pieces_used = picks.map(pick => plain_pieces[pick % plain_pieces.size])
+  written = "https://example.com/a{pieces_used.join("")}"
+  expect tidied(written).url == written
+}
+
 test "two spellings have one identity exactly when they're of the same page" (seed: u32) {
   var rng = random.new(seed), pages = Map<Text, Page>()
   for _ in 0..200 {
