@@ -20,7 +20,7 @@ pub fn tidy(written: Str) -> Address? {
   port = if parts.port is some(number) and number != usual_port { ":{number}" } else { "" }
   path = tidy_path(parts.path)
   query = tidy_query(parts.query)
-  route = tidy_route(parts.fragment else "")
+  route = tidy_route(repaired_fragment(written))
 
   Address {
     url: "{scheme}://{host}{port}{path}{query}{route}",
@@ -101,6 +101,14 @@ fn without_tracking(param: Str) -> Text? {
 
   rest = kept.join(";")
   if rest.is_empty() { none } else { rest }
+}
+
+const plain_in_fragment = ascii_set_where(c => c is '!'..='~' and not "\"<>\\^`\{|}".has(c))
+
+// As `url.repair` has it, but with any further `#` left as it is. To a site's scripts,
+// `#/guide%23install` is another page than `#/guide#install`.
+fn repaired_fragment(written: Str) -> Text {
+  escape_bare_percents(written.trim().cut('#').1 else "").percent_encode(keep: plain_in_fragment)
 }
 
 // A fragment is a place within a page, except where a site's scripts use it to choose the page.

@@ -11,6 +11,7 @@ test "noise is stripped from the address that readers get" {
     ("https://example.com/a?%75tm_medium=x", "https://example.com/a"),
     ("https://example.com:8443/é b", "https://example.com:8443/%C3%A9%20b"),
     ("https://example.com/?gclid=1#/kites/2", "https://example.com/#/kites/2"),
+    ("https://example.com/#/é <5%>", "https://example.com/#/%C3%A9%20%3C5%25%3E"),
     ("http://[2001:DB8::1]/", "http://[2001:db8:0:0:0:0:0:1]/"),
   ] {
     expect tidied(written).url == expected
