@@ -51,6 +51,22 @@ pub fn page(log: [Event], at: Moment, hidden: [Text]) -> List<(Text, Int)> {
   allowed.first_items(30).map(tally => (tally.link, tally.score(at)))
 }
 
+// For each link on the page, how many better links were left out: those that are hidden, and the
+// rest.
+pub fn passed(log: [Event], at: Moment, hidden: [Text]) -> List<(Int, Int)> {
+  shown = page(log, at, hidden).map(entry => entry.0)
+  ordered = tallies(log, at)
+    .filter(tally => tally.penalty < 100)
+    .sorted_by(tally => (tally.score(at), tally.since))
+    .reversed()
+  shown.map(link => {
+    place = ordered.find_where(tally => tally.link == link) else panic("it's on the page")
+    left_out = ordered[..place].filter(tally => not shown.has(tally.link))
+    hidden_count = left_out.count(tally => hidden.has(tally.site))
+    (hidden_count, left_out.size - hidden_count)
+  })
+}
+
 // What an explanation says about one link. `place` is its position, or else why it's left out.
 pub data Account {
   place: Text,
