@@ -318,3 +318,25 @@ test "every link's explanation at an earlier time agrees with the model" (seed: 
     expect account_of(ledger, id, at, hidden) == model.account(log, at, hidden, id)
   }
 }
+
+// A request has 256 MiB. This is a thousandth of that, to go with a small flood.
+fn page_in_little_memory(ledger: Ledger, hidden: Set<Text>) -> List<Entry> {
+  limits = tasks.Limits { memory: 256 << 10 }
+  tasks.isolated(limits, () => entries_at(ledger, ledger.now, hidden))
+}
+
+fn flood(count: Int, gap: Duration, host_of: fn(Int) -> Text) -> Ledger {
+  var ledger = Ledger.empty()
+  for n in 0..count {
+    tx = saved_state.fake_tx("ann", Moment.from_seconds(1_800_000_000) + gap * n)
+    tidied = address.tidy("https://{host_of(n)}/{n}") else panic("it's a valid address")
+    _ = ledger.submit(tx, "{n}", Submission { address: tidied, title: "Spam", member_name: "ann" })
+  }
+
+  ledger
+}
+
+test "a flood of links doesn't take the front page down" {
+  ledger = flood(2000, 0s, n => "{"a".repeat(240)}{n}.com")
+  expect page_in_little_memory(ledger, Set()).size == 30
+}
