@@ -340,3 +340,13 @@ test "a flood of links doesn't take the front page down" {
   ledger = flood(2000, 0s, n => "{"a".repeat(240)}{n}.com")
   expect page_in_little_memory(ledger, Set()).size == 30
 }
+
+test "a page's memory doesn't grow with the links that it leaves out, for whatever cause" {
+  // With few sites the page is never full, so even faded links are read.
+  (sites, gap) = (each(1, 11, 5000), each(0s, 10m, day))
+  ledger = flood(5000, gap, n => "site{n % sites}.example")
+  for hidden in [Set<Text>(), Set.of(List.filled_by(11, n => "site{n}.example"))] {
+    page = page_in_little_memory(ledger, hidden)
+    expect page.size == min(max(sites - hidden.size, 0) * 3, 30)
+  }
+}
