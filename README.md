@@ -45,7 +45,7 @@ most 3 from one site, and the newer link wins a tie. It leaves out links with a 
 a signed-in reader's hidden sites.
 
 Each request ranks the links of the last 100 days, and older ones if those don't fill the page. That
-took about 20 ms for 20,000 links, and 90 ms for 100,000.
+took about 140 ms for 100,000 links. It keeps only the best 30 as it goes, and counts the rest.
 
 ## What's proved, and what's only tested
 

@@ -2,24 +2,28 @@
 // sites are obeyed and kept private. Nothing here runs.
 part of front
 
-// `entries_at` ends with this page, once it has got to this reach.
+spec fn time_left(reached: Moment?) -> Int {
+  if reached is some(time) { (1 << 60) + time.micros() } else { 1 << 61 }
+}
+
+// `entries_at` ends with this page, once it has ranked the links back to `reached`.
 spec fn is_found_from(
   ledger: Ledger,
   at: Moment,
   hidden: Set<Text>,
-  reach: Duration,
+  reached: Moment?,
+  so_far: Ranking,
   page: [Entry],
 ) -> Bool {
-  decreases (1 << 61) - reach.micros()
+  decreases time_left(reached)
 
-  if reach <= 0s or not (ledger.candidates(at - reach, at) returns _) { return false }
-  candidates = ledger.candidates(at - reach, at)
-  if not (ranking.rank(candidates, hidden) returns _) { return false }
-  entries = ranking.rank(candidates, hidden)
-  if entries.size == ranking.page_size or not ledger.has_start_before(at - reach) {
-    page == entries
+  if not (next_to_rank(ledger, at, reached, so_far) returns _) { return false }
+  if next_to_rank(ledger, at, reached, so_far) is some(link) {
+    is_before(link.aged_from, reached)
+      and (so_far.with_link(link, hidden) returns _)
+      and is_found_from(ledger, at, hidden, link.aged_from, so_far.with_link(link, hidden), page)
   } else {
-    is_found_from(ledger, at, hidden, reach * 2, page)
+    (so_far.finish() returns _) and page == so_far.finish()
   }
 }
 
@@ -28,21 +32,21 @@ proof fn finds_one_page(
   after: Ledger,
   at: Moment,
   hidden: Set<Text>,
-  reach: Duration,
+  reached: Moment?,
+  so_far: Ranking,
   first: [Entry],
   second: [Entry],
 ) {
   require before.is_valid(), after.is_valid(), after.continues(before), at <= before.now
-  require is_found_from(before, at, hidden, reach, first),
-    is_found_from(after, at, hidden, reach, second)
+  require is_found_from(before, at, hidden, reached, so_far, first),
+    is_found_from(after, at, hidden, reached, so_far, second)
   claim first == second
-  decreases (1 << 61) - reach.micros()
+  decreases time_left(reached)
 
-  ledger.later_changes_leave_the_candidates_alone(before, after, at - reach, at)
-  if before.has_start_before(at - reach)
-      and is_found_from(before, at, hidden, reach * 2, first)
-      and is_found_from(after, at, hidden, reach * 2, second) {
-    finds_one_page(before, after, at, hidden, reach * 2, first, second)
+  ledger.later_changes_leave_the_candidates_alone(before, after, at, reached)
+  if next_to_rank(before, at, reached, so_far) is some(link) {
+    next = so_far.with_link(link, hidden)
+    finds_one_page(before, after, at, hidden, link.aged_from, next, first, second)
   }
 }
 
@@ -61,7 +65,8 @@ pub proof fn later_changes_leave_the_entries_alone(
     after,
     at,
     hidden,
-    score.faded_age,
+    none,
+    Ranking.empty(),
     entries_at(before, at, hidden),
     entries_at(after, at, hidden),
   )

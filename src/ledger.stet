@@ -35,13 +35,12 @@ LinkIndexes is store.Indexes<Text, Link> {
 
 data Vote {}
 
-// `starts` has the rows of the history at which a link's age starts. The id is in its key so that
-// a proof knows their whole order.
-data HistoryIndexes { starts: store.Index<(Moment, Text)> }
+// `starts` has the rows of the history at which a link's age starts. No two are at the same time.
+data HistoryIndexes { starts: store.Index<Moment> }
 
 HistoryIndexes is store.Indexes<(Text, Moment), Standing> {
   fn add_keys(edit self, key: (Text, Moment), standing: Standing) {
-    if key.1 == standing.aged_from { @starts.add((standing.aged_from, key.0)) }
+    if key.1 == standing.aged_from { @starts.add(standing.aged_from) }
   }
 }
 
@@ -101,69 +100,52 @@ pub fn Ledger.candidate(self, id: Str, at: Moment) -> Candidate? {
   }
 }
 
-// The links as they stood at `at`, leaving out those whose age started before `since`.
-pub fn Ledger.candidates(self, since: Moment, at: Moment) -> List<Candidate> {
-  claim every link in result { @had(link, at) and link.aged_from >= since }
+// Of the links there were at `at`, returns the newest whose age started before `before`.
+pub fn Ledger.newest_candidate(self, at: Moment, before: Moment?) -> Candidate? {
+  claim if result is some(link) { @had(link, at) and is_before(link.aged_from, before) }
   claim if @is_valid() {
     every link: Candidate {
-      if @had(link, at) and link.aged_from >= since { result.has(link) }
+      if @had(link, at) and is_before(link.aged_from, before) {
+        result is some(newest) and (link == newest or link.aged_from < newest.aged_from)
+      }
     }
   }
 
-  claim result.strictly_sorted(is_older)
-
-  var found = List<Candidate>()
-  starts = @starts_between(since, at)
-  for done, (id, started) in starts {
-    invariant every link in found { @had(link, at) and link.aged_from >= since }
-    invariant every link in found {
-      every i in done..starts.size { (link.aged_from, link.id) < (starts[i].1, starts[i].0) }
+  var end = before
+  loop {
+    invariant every time: Moment {
+      if is_before(time, end) { is_before(time, before) }
     }
 
-    invariant found.strictly_sorted(is_older)
-    invariant every link: Candidate {
-      every i in 0..done {
-        if @had(link, at) and starts[i] == (link.id, link.aged_from) { found.has(link) }
+    invariant if @is_valid() {
+      every link: Candidate {
+        if @had(link, at) and is_before(link.aged_from, before) { is_before(link.aged_from, end) }
       }
     }
 
+    (id, started) = try @last_start(at, end)
     link = @candidate(id, at) else panic("the link had started by then")
 
     // A link that has had a second chance has two starts, and only the later one counts.
-    if link.aged_from == started { found.push(link) }
+    if link.aged_from == started { return link }
+    end = started
   }
-
-  found
 }
 
-fn Ledger.starts_between(self, since: Moment, at: Moment) -> List<(Text, Moment)> {
-  claim every (id, time) in result { since <= time <= at and @starts_at(id, time) }
+fn Ledger.last_start(self, at: Moment, before: Moment?) -> (Text, Moment)? {
+  claim if result is some((id, time)) {
+    time <= at and is_before(time, before) and @starts_at(id, time)
+  }
+
   claim every id: Text {
     every time: Moment {
-      if since <= time <= at and @starts_at(id, time) { result.has((id, time)) }
+      if time <= at and is_before(time, before) and @starts_at(id, time) {
+        result is some((_, last)) and time <= last
+      }
     }
   }
 
-  claim every j in 0..result.size {
-    every i in 0..j { (result[i].1, result[i].0) < (result[j].1, result[j].0) }
-  }
-
-  var keys = @history.all_by(it => it.starts).from(since).through(at).keys()
-  spec walked = keys
-  prove every (id, time) in walked { since <= time <= at and @starts_at(id, time) }
-  prove every j in 0..walked.size {
-    every i in 0..j { (walked[i].1, walked[i].0) <= (walked[j].1, walked[j].0) }
-  }
-
-  keys.dedup()  // The store's claims don't say that a walk gives each row only once.
-  prove every key in keys { walked.has(key) }
-  keys
-}
-
-pub fn Ledger.has_links_before(self, time: Moment) -> Bool {
-  claim result == @has_start_before(time)
-
-  not @history.all_by(it => it.starts).before(time).limit(1).keys().is_empty()
+  @history.all_by(it => it.starts).through(at).before(before).reversed().limit(1).keys().first()
 }
 
 // The time to show: the one that was asked for, or else the latest. To ask for one, first call

@@ -26,12 +26,8 @@ pub spec fn Ledger.had(self, link: Candidate, at: Moment) -> Bool {
   }
 }
 
-spec fn is_older(a: Candidate, b: Candidate) -> Bool { (a.aged_from, a.id) < (b.aged_from, b.id) }
-
-pub spec fn Ledger.has_start_before(self, time: Moment) -> Bool {
-  any id: Text {
-    any start: Moment { start < time and @starts_at(id, start) }
-  }
+pub spec fn is_before(time: Moment, end: Moment?) -> Bool {
+  if end is some(limit) { time < limit } else { true }
 }
 
 // The index `starts` has this row.
@@ -40,14 +36,15 @@ spec fn Ledger.starts_at(self, id: Str, time: Moment) -> Bool {
 }
 
 // Each row of the history is about a link that exists, and that can be found by when its age
-// started. `check_rules` has every change keep this true.
+// started. No two rows have the same time. `check_rules` has every change keep this true.
 pub spec fn Ledger.is_valid(self) -> Bool {
   every id: Text {
     every time: Moment {
       if @history.row((id, time)) is some(standing) {
         @links.row(id) is not none
-          and standing.aged_from <= time
+          and standing.aged_from <= time <= @now
           and @starts_at(id, standing.aged_from)
+          and every other: Text { other == id or @history.row((other, time)) is none }
       }
     }
   }
@@ -92,16 +89,12 @@ pub proof fn later_changes_leave_a_standing_alone(
 pub proof fn later_changes_leave_the_candidates_alone(
   before: Ledger,
   after: Ledger,
-  since: Moment,
   at: Moment,
+  end: Moment?,
 ) {
-  require before.is_valid(), after.is_valid(), after.continues(before), since <= at <= before.now
-  require before.candidates(since, at) returns _, after.candidates(since, at) returns _
-  claim after.candidates(since, at) == before.candidates(since, at)
-  claim after.has_start_before(since) == before.has_start_before(since)
+  require before.is_valid(), after.is_valid(), after.continues(before), at <= before.now
+  require before.newest_candidate(at, end) returns _, after.newest_candidate(at, end) returns _
+  claim after.newest_candidate(at, end) == before.newest_candidate(at, end)
 
-  // Both lists have the same links, and only one order of those is sorted.
   prove every link: Candidate { after.had(link, at) == before.had(link, at) }
-
-  same_members_sorted(after.candidates(since, at), before.candidates(since, at), is_older)
 }

@@ -1,4 +1,5 @@
 // Chooses a front page from links that have been scored.
+part ranking_proofs
 
 pub const page_size = 30
 pub const site_limit = 3
@@ -24,66 +25,152 @@ pub spec fn ranks_no_lower(a: Candidate, b: Candidate) -> Bool {
   a.score > b.score or (a.score == b.score and a.aged_from >= b.aged_from)
 }
 
-// The link is on the page, or may not be, or every place that it could take went to a better one.
-pub spec fn is_treated_fairly(link: Candidate, entries: [Entry], hidden: Set<Text>) -> Bool {
+// The link is on the page, or every place that it could take went to a better one.
+pub spec fn is_placed_or_beaten(link: Candidate, entries: [Entry]) -> Bool {
   entries.any(entry => entry.link == link)
-    or link.is_buried
-    or hidden.has(link.site)
     or entries.count(entry => entry.link.site == link.site and ranks_no_lower(entry.link, link))
       >= 3
     or entries.count(entry => ranks_no_lower(entry.link, link)) >= 30
 }
 
+pub spec fn is_treated_fairly(link: Candidate, entries: [Entry], hidden: Set<Text>) -> Bool {
+  link.is_buried or hidden.has(link.site) or is_placed_or_beaten(link, entries)
+}
+
+fn outranks(a: Candidate, b: Candidate) -> Bool { (a.score, a.aged_from) > (b.score, b.aged_from) }
+
 // The highest score goes first, and the newer link wins a tie.
-pub fn rank(candidates: [Candidate], hidden: Set<Text>) -> List<Entry> {
-  claim result.size <= 30
-  claim every site: Text { result.count(entry => entry.link.site == site) <= 3 }
-  claim every entry in result {
-    candidates.has(entry.link) and not entry.link.is_buried and not hidden.has(entry.link.site)
+pub spec fn is_page(entries: [Entry]) -> Bool {
+  entries.size <= 30
+    and (every site: Text { entries.count(entry => entry.link.site == site) <= 3 })
+    and every j in 0..entries.size {
+      every i in 0..j { ranks_no_lower(entries[i].link, entries[j].link) }
+    }
+}
+
+// The entry that `link` has to beat to get on the page, or none if there's room for it.
+fn rival_of(entries: [Entry], link: Candidate) -> Int? {
+  if entries.count(entry => entry.link.site == link.site) >= site_limit {
+    return entries.find_last_where(entry => entry.link.site == link.site)
   }
 
-  // No link is repeated.
+  if entries.size >= page_size { entries.size - 1 } else { none }
+}
+
+// Puts the newcomer on the page if there's room, or else in the place of a rival that it beats.
+fn offer_place(edit entries: List<Entry>, newcomer: Entry) {
+  proved require is_page(entries)
+  claim is_page(entries)
+  claim every entry in entries { entry == newcomer or (old entries).has(entry) }
   claim every link: Candidate {
-    result.count(entry => entry.link == link) <= candidates.count(other => other == link)
+    entries.count(entry => entry.link == link)
+      <= (old entries).count(entry => entry.link == link) + Int(link == newcomer.link)
   }
 
-  claim every i in 1..result.size { ranks_no_lower(result[i - 1].link, result[i].link) }
-  claim every link in candidates { is_treated_fairly(link, result, hidden) }
+  claim every link: Candidate {
+    if link == newcomer.link or is_placed_or_beaten(link, old entries) {
+      is_placed_or_beaten(link, entries)
+    }
+  }
 
-  var entries = List<Entry>(), hidden_above = 0, crowded_above = 0
-  ordered = candidates.sorted_by(link => (-link.score, -link.aged_from.micros()))
-  for at, link in ordered {
-    invariant every entry in entries {
-      every i in at..ordered.size { ranks_no_lower(entry.link, ordered[i]) }
+  if rival_of(entries, newcomer.link) is some(rival) {
+    if not outranks(newcomer.link, entries[rival].link) {
+      proof the_last_of_a_full_group_beats(entries, rival, newcomer.link, newcomer.link)
+      return
     }
 
-    invariant every one: Candidate {
-      entries.count(entry => entry.link == one) <= ordered[..at].count(other => other == one)
+    prove every link: Candidate {
+      if link == newcomer.link or is_placed_or_beaten(link, entries) {
+        is_placed_or_beaten(link, entries.with_item_at(rival, newcomer))
+      }
+    } by {
+      replacing_a_rival_is_fair(entries, rival, newcomer, link)
     }
 
-    invariant every i in 0..at { is_treated_fairly(ordered[i], entries, hidden) }
+    entries[rival] = newcomer
+  } else {
+    entries.push(newcomer)
+  }
 
-    match absence(entries, hidden, link) {
-      none => entries.push(Entry { link, hidden_above, crowded_above })
-      some(:buried) => {}
-      some(:hidden_site) => hidden_above += 1
-      some(:site_limit) => crowded_above += 1
-      some(:page_full) => break
+  prove every link: Candidate {
+    if link == newcomer.link or is_placed_or_beaten(link, old entries) {
+      is_placed_or_beaten(link, entries)
     }
+  }
+
+  entries.sort_by(entry => (-entry.link.score, -entry.link.aged_from.micros()))
+}
+
+data Seen { hidden: Int = 0, unhidden: Int = 0 }
+
+// The best page for the links that it has been given. It only counts the others, so that a flood of
+// them can't use up a request's memory.
+pub type Ranking {
+  // Until `finish`, an entry's counts are of all the newer links that have its score.
+  pub readonly best: List<Entry> = [],
+  seen_by_score: Map<Size, Seen> = Map(),
+}
+  claim is_page(@best)
+
+pub fn Ranking.empty() -> Ranking { Ranking {} }
+
+pub fn Ranking.is_full(self) -> Bool { @best.size == page_size }
+
+// For the counts to be right, the links have to come newest first.
+pub fn Ranking.with_link(take self, link: Candidate, hidden: Set<Text>) -> Ranking {
+  claim every entry in result.best {
+    (old @best).has(entry)
+      or (entry.link == link and not link.is_buried and not hidden.has(link.site))
+  }
+
+  claim every one: Candidate {
+    result.best.count(entry => entry.link == one)
+      <= (old @best).count(entry => entry.link == one) + Int(one == link)
+  }
+
+  claim every one: Candidate {
+    if one == link or is_treated_fairly(one, old @best, hidden) {
+      is_treated_fairly(one, result.best, hidden)
+    }
+  }
+
+  if link.is_buried or (@is_full() and not outranks(link, @best[page_size - 1].link)) {
+    return self
+  }
+
+  Ranking { best, seen_by_score } = take self
+  var entries = best, counts = seen_by_score
+  edit seen = counts.get_or_insert(link.score, Seen {})
+  if hidden.has(link.site) {
+    seen.hidden += 1
+  } else {
+    offer_place(edit entries, Entry {
+      link,
+      hidden_above: seen.hidden,
+      crowded_above: seen.unhidden,
+    })
+
+    seen.unhidden += 1
+  }
+
+  Ranking { best: entries, seen_by_score: counts }
+}
+
+pub fn Ranking.finish(self) -> List<Entry> {
+  claim result.size == @best.size and every i, entry in result { entry.link == @best[i].link }
+
+  var entries = List<Entry>()
+  for index, entry in @best {
+    var hidden_above = entry.hidden_above, unhidden_above = entry.crowded_above
+    for score, seen in @seen_by_score {
+      if score > entry.link.score {
+        hidden_above += seen.hidden
+        unhidden_above += seen.unhidden
+      }
+    }
+
+    entries.push(Entry { link: entry.link, hidden_above, crowded_above: unhidden_above - index })
   }
 
   entries
-}
-
-// A link that's said to have found no room was beaten to every place that it could take.
-pub proof fn no_room_means_beaten(entries: [Entry], hidden: Set<Text>, link: Candidate) {
-  require entries.size <= 30, is_treated_fairly(link, entries, hidden)
-  require every entry in entries { entry.link != link }
-  claim if absence(entries, hidden, link) is some(:site_limit) {
-    entries.count(entry => entry.link.site == link.site and entry.link.score >= link.score) >= 3
-  }
-
-  claim if absence(entries, hidden, link) is some(:page_full) {
-    entries.count(entry => entry.link.score >= link.score) >= 30
-  }
 }

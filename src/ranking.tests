@@ -4,6 +4,12 @@ fn candidate(number: Int, site: Str, score: Size) -> Candidate {
 
 fn ids(entries: [Entry]) -> Text { entries.map(entry => entry.link.id).join(" ") }
 
+fn rank(candidates: [Candidate], hidden: Set<Text>) -> List<Entry> {
+  var ranking = Ranking.empty()
+  for link in reverse candidates { ranking = ranking.with_link(link, hidden) }
+  ranking.finish()
+}
+
 expect rank([], Set()).is_empty()
 
 test "the highest score is first, and the newer link wins a tie" {

@@ -1,0 +1,71 @@
+// Lemmas about who gets a place on a page. Nothing here runs.
+part of ranking
+
+// A rival is the last of a full site or a full page, so all of those beat whatever it beats.
+proof fn the_last_of_a_full_group_beats(
+  entries: [Entry],
+  rival: Int,
+  newcomer: Candidate,
+  link: Candidate,
+) {
+  require is_page(entries), rival_of(entries, newcomer) == some(rival)
+  require ranks_no_lower(entries[rival].link, link)
+  claim if entries.count(entry => entry.link.site == newcomer.site) >= 3 {
+    entries.count(entry => entry.link.site == newcomer.site and ranks_no_lower(entry.link, link))
+      >= 3
+  } else {
+    entries.count(entry => ranks_no_lower(entry.link, link)) >= 30
+  }
+
+  if entries.count(entry => entry.link.site == newcomer.site) >= 3 {
+    count_same(
+      entries,
+      entry => entry.link.site == newcomer.site,
+      entry => entry.link.site == newcomer.site and ranks_no_lower(entry.link, link),
+    )
+  } else {
+    prove every entry in entries { ranks_no_lower(entry.link, link) }
+  }
+}
+
+proof fn replacing_a_rival_is_fair(entries: [Entry], rival: Int, newcomer: Entry, link: Candidate) {
+  require is_page(entries), rival_of(entries, newcomer.link) == some(rival)
+  require ranks_no_lower(newcomer.link, entries[rival].link)
+  require link == newcomer.link or is_placed_or_beaten(link, entries)
+  claim is_placed_or_beaten(link, entries.with_item_at(rival, newcomer))
+
+  count_with(entries, rival, newcomer, entry => ranks_no_lower(entry.link, link))
+  count_with(
+    entries,
+    rival,
+    newcomer,
+    entry => entry.link.site == link.site and ranks_no_lower(entry.link, link),
+  )
+  if ranks_no_lower(entries[rival].link, link) {
+    the_last_of_a_full_group_beats(entries, rival, newcomer.link, link)
+  }
+
+  prove entries.with_item_at(rival, newcomer)[rival] == newcomer
+  if entries.find_where(entry => entry.link == link) is some(at) and at != rival {
+    prove entries.with_item_at(rival, newcomer)[at].link == link
+  }
+}
+
+// The counts on a page's entries make no difference to how many of its links pass a test.
+pub proof fn same_links_count_alike(a: [Entry], b: [Entry], passes: fn(Candidate) -> Bool) {
+  require a.size == b.size, every i, entry in a { entry.link == b[i].link }
+  claim a.count(entry => passes(entry.link)) == b.count(entry => passes(entry.link))
+}
+
+// A link that's said to have found no room was beaten to every place that it could take.
+pub proof fn no_room_means_beaten(entries: [Entry], hidden: Set<Text>, link: Candidate) {
+  require entries.size <= 30, is_treated_fairly(link, entries, hidden)
+  require every entry in entries { entry.link != link }
+  claim if absence(entries, hidden, link) is some(:site_limit) {
+    entries.count(entry => entry.link.site == link.site and entry.link.score >= link.score) >= 3
+  }
+
+  claim if absence(entries, hidden, link) is some(:page_full) {
+    entries.count(entry => entry.link.score >= link.score) >= 30
+  }
+}
