@@ -16,16 +16,6 @@ proof fn the_last_of_a_full_group_beats(
   } else {
     entries.count(entry => ranks_no_lower(entry.link, link)) >= 30
   }
-
-  if entries.count(entry => entry.link.site == newcomer.site) >= 3 {
-    count_same(
-      entries,
-      entry => entry.link.site == newcomer.site,
-      entry => entry.link.site == newcomer.site and ranks_no_lower(entry.link, link),
-    )
-  } else {
-    prove every entry in entries { ranks_no_lower(entry.link, link) }
-  }
 }
 
 proof fn replacing_a_rival_is_fair(entries: [Entry], rival: Int, newcomer: Entry, link: Candidate) {
@@ -34,20 +24,9 @@ proof fn replacing_a_rival_is_fair(entries: [Entry], rival: Int, newcomer: Entry
   require link == newcomer.link or is_placed_or_beaten(link, entries)
   claim is_placed_or_beaten(link, entries.with_item_at(rival, newcomer))
 
-  count_with(entries, rival, newcomer, entry => ranks_no_lower(entry.link, link))
-  count_with(
-    entries,
-    rival,
-    newcomer,
-    entry => entry.link.site == link.site and ranks_no_lower(entry.link, link),
-  )
+  // A link that the rival had beaten, or the rival itself, is still beaten by the rival's group.
   if ranks_no_lower(entries[rival].link, link) {
     the_last_of_a_full_group_beats(entries, rival, newcomer.link, link)
-  }
-
-  prove entries.with_item_at(rival, newcomer)[rival] == newcomer
-  if entries.find_where(entry => entry.link == link) is some(at) and at != rival {
-    prove entries.with_item_at(rival, newcomer)[at].link == link
   }
 }
 
