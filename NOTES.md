@@ -3,6 +3,13 @@
 ## Open questions
 The spec leaves these open. Each says what the program does until the owner decides otherwise.
 
+- **Should more fragments choose the page?** Only `#/` and `#!` do, which falls short of rule 2. Every
+  `openstreetmap.org/#map=17/51.5/-0.1` becomes one link to the home page, and a sheet's `#gid=7` or
+  a file's `#key` is dropped for good. Keeping any fragment that has `=` or `/` would mend the first
+  two, but split the votes for `#page=3` or `#xtor=RSS`.
+- **Should a moderator be able to correct a link?** Nobody can. If the first submission has a bad or
+  invisible title, or a spelling that its site doesn't serve, such as `/kites/index.htm`, every
+  later one is merged into that. A correction would have to leave past pages as they were.
 - **Which hidden sites apply to a past page?** Those that the reader hides today, so that they're
   never shown one. The other links keep the order that they had. A request that isn't signed in
   gets the past page with nothing hidden.
@@ -11,7 +18,18 @@ The spec leaves these open. Each says what the program does until the owner deci
 - **Should a repeat submission make an old link new again?** It doesn't. It adds a vote, and the
   link keeps its age until a moderator gives it a second chance.
 - **Who is a member?** Anyone who signs up. Nothing stops one person from having several accounts,
-  each with its own vote.
+  each with its own vote. One address may make 600 at once, and so submit 450,000 links in two
+  minutes. Those would fill the page, and make each request for it take about 0.7 s for 100 days.
+  Invitations would stop that, and no route yet disables an account.
+- **Should changes to hidden sites have a quota?** They have none, and each saves the member's whole
+  list again. One member with the longest list made the server write 200 MB a second, which slowed
+  other writes from 1 ms to 8 ms.
+- **Should sites follow the whole public suffix list?** Short built-in lists stand in for it. So all of
+  gouv.fr, asn.au or workers.dev shares three places and is hidden as one, while whoever owns a name
+  such as go.to gets three places for each subdomain.
+- **What should happen if the machine's clock jumps far ahead?** It's believed. After two seconds at
+  a year ahead, every link has faded, and new ones don't age for a year. Nothing undoes that but a
+  backup. The alternative is to refuse a large jump until the operator confirms it.
 - **Should stored links be merged when tidying improves?** They aren't. If two turn out to be the same
   page, both stay, each with its own votes and penalty. Repeats go to the one that was saved in
   today's form, or else to the oldest.
@@ -36,16 +54,19 @@ The spec leaves these open. Each says what the program does until the owner deci
   usual port, `.` and `..` segments, a final slash, `index.html` or `index.htm`, percent escapes,
   the order of differently named parameters, `?a` for `?a=`, the tracking and session parameters
   that are listed in src/address.stet, and a fragment.
-- A fragment that begins with `#/` or `#!` does, since it chooses the page, and its own `?` part is
-  tidied as a query is. So does a parameter such as `ref` or `si`, which is only tracking on some sites.
+- A fragment that begins with `#/` or `#!` does, since it chooses the page, though its percent escapes
+  don't, and its own `?` part is tidied as a query is.
+- A parameter such as `ref` or `si` is kept, since it's only tracking on some sites.
 - A tracking parameter may be set off by `;` or `&amp;` as well as `&`, so `?PHPSESSID=x;topic=7` and
   `?topic=7;PHPSESSID=x` are `?topic=7`. In a path, only `;jsessionid=` is a session parameter.
 - No address is ever fetched, so a redirect or a shortened address is a link of its own.
-- A link keeps the first submission's title, and its address less the noise. Neither can be edited,
-  and a link can't be deleted. A title or a reason is one line of at most 300 characters.
+- A link keeps the first submission's title, its address less the noise, and the site that it was
+  saved with. None can be edited, and a link can't be deleted.
+- A title or a reason is one line of at most 300 characters, with no mark that sets the direction of
+  text, such as U+200E.
 - A site is a registered name with all of its subdomains, so hiding blog.example.com hides all of
-  example.com. Short built-in lists, and not the whole public suffix list, make exceptions for names
-  such as example.co.uk and ann.github.io.
+  example.com. The lists in src/site.stet make exceptions for names such as example.co.uk and
+  ann.github.io.
 
 **Pages**
 - A link whose score has faded to 0 is still shown if there's room.
@@ -55,8 +76,7 @@ The spec leaves these open. Each says what the program does until the owner deci
   old. Asking for that `at` gives the same page again.
 - An `at` in the last second, or the next, waits until it's final. A later one gets 400. While the
   disk is full, the last saved page is served, and times after it get 503.
-- If the machine's clock is set back, links stop aging until it has caught up. So a clock that was
-  wrongly far ahead stops them for a long time.
+- If the machine's clock is set back, links stop aging until it has caught up.
 - Past pages are worked out with today's formula and limits, so a change to those has to keep the
   old ones for earlier times.
 
