@@ -134,6 +134,7 @@ pub fn Ranking.with_link(take self, link: Candidate, hidden: Set<Text>) -> Ranki
     }
   }
 
+  // The last of a full page only gets better, so a link below it will never have to be counted.
   if link.is_buried or (@is_full() and not outranks(link, @best[page_size - 1].link)) {
     return self
   }
