@@ -7,7 +7,10 @@ test "noise is stripped from the address that readers get" {
   for (written, expected) in [
     (" HTTPS://Example.COM.:443 ", "https://example.com/"),
     ("http://www.example.com:80/a/./b/../C/", "http://www.example.com/a/C/"),
-    ("https://example.com/a?utm_source=x&b=2&FBCLID=y&&a=1#top", "https://example.com/a?b=2&a=1"),
+    (
+      "https://example.com/a?utm_source=x&b=2&FBCLID=y&&a=1#top",
+      "https://example.com/a?b=2&a=1#top",
+    ),
     ("https://example.com/a?%75tm_medium=x", "https://example.com/a"),
     ("https://example.com:8443/é b", "https://example.com:8443/%C3%A9%20b"),
     ("https://example.com/?gclid=1#/kites/2", "https://example.com/#/kites/2"),

@@ -46,6 +46,61 @@ test "submissions pool their votes, and a member counts once" {
   })
 }
 
+test "two maps are two links, and neither is the home page" {
+  with_server(() => {
+    (ann, bo) = (sign_up("ann"), sign_up("bo"))
+    maps = ["17/51.5/-0.1", "15/48.85/2.35"].map(place => {
+      url = "https://www.openstreetmap.org/#map={place}"
+      reply = scene.submit(ann, url)
+      expect reply.status() == 201 and reply.text_at("url") == url
+      reply.text_at("id")
+    })
+
+    london = scene.submit(bo, "http://openstreetmap.org/#map=17/51.5/-0.1&utm_source=x")
+    expect london.status() == 200 and london.text_at("id") == maps[0]
+    expect london.int_at("votes") == 2
+    expect scene.submit(bo, "https://openstreetmap.org/").status() == 201
+  })
+}
+
+test "noise in a fragment neither splits votes nor reaches readers" {
+  with_server(() => {
+    (ann, url) = (sign_up("ann"), "https://example.com/a")
+    first = scene.submit(ann, "{url}#xtor=RSS-1")
+    expect first.status() == 201 and first.text_at("url") == url
+    for noise in [
+      "#utm_source=x&utm_medium=y", "#:~:text=box/kite", "#top?utm_source=x", "?xtor=RSS-1",
+    ] {
+      again = scene.submit(ann, "{url}{noise}")
+      expect again.status() == 200 and again.text_at("id") == first.text_at("id")
+      expect again.text_at("url") == url and again.int_at("votes") == 1
+    }
+  })
+}
+
+test "readers get the first submission's fragment, even if it doesn't choose the page" {
+  with_server(() => {
+    url = "https://mega.nz/file/abc#KEYkey"
+    first = scene.submit(sign_up("ann"), url)
+    expect first.status() == 201 and first.text_at("url") == url
+
+    again = scene.submit(sign_up("bo"), "https://mega.nz/file/abc")
+    expect again.status() == 200 and again.int_at("votes") == 2 and again.text_at("url") == url
+  })
+}
+
+test "each sheet is a link, however its fragment is spelled" {
+  with_server(() => {
+    ann = sign_up("ann")
+    sheets = [7, 8].map(gid => scene.submit(ann, "https://example.com/s#gid={gid}"))
+    expect sheets.all(sheet => sheet.status() == 201)
+    for fragment in ["#gid=%37", "#gid=7:~:text=kite"] {
+      again = scene.submit(ann, "https://example.com/s{fragment}")
+      expect again.status() == 200 and again.text_at("id") == sheets[0].text_at("id")
+    }
+  })
+}
+
 test "a member withdraws only their own vote, and may give it again" {
   with_server(() => {
     (ann, bo) = (sign_up("ann"), sign_up("bo"))
