@@ -93,7 +93,7 @@ test "anything but a plain web address is refused" {
 
 const pieces: List<Text> = [
   "/", ".", "..", "?", "&", "=", "#", "!", "%", "%2e", "%2F", "+", " ", "é", "a", "index.html",
-  "utm_a", ";", ";jsessionid=", "amp;", "#/",
+  "utm_a", ";", ";jsessionid=", "amp;", "#/", ":~:", ":",
 ]
 
 test "tidying a tidy address changes nothing" (picks: List<u8>, rest: Text) {
@@ -120,6 +120,28 @@ test "two spellings have one identity exactly when they're of the same page" (se
     expect tidied(address.url) == address
     expect not address.url.contains("PHPSESSID") and not address.url.contains("utm_id")
     expect pages.get_or_insert(address.identity, page) == page
+  }
+}
+
+const fragment_pieces: List<Text> = [
+  "a", "KEY", "/", "!", "=", "&", ";", "#", ":", "+", "%3D", "%2f",
+]
+
+test "any fragment loses just its noise, and chooses the page by what's left" (seed: u32) {
+  var rng = random.new(seed)
+  page = tidied("https://a.example/")
+  for _ in 0..200 {
+    left =
+      List.filled_by(rng.below(5), _ => fragment_pieces[rng.below(fragment_pieces.size)]).join("")
+    noisy = spellings.among_tracking(edit rng, left) + spellings.any_directive(edit rng)
+    address = tidied("{page.url}#{noisy}")
+    if left is "" | "/" | "!" {
+      expect address == page
+    } else {
+      expect address.url == "{page.url}#{left}" and address == tidied(address.url)
+      expect (address.identity != page.identity)
+        == (left.starts_with("!") or left.has('=') or left.has('/'))
+    }
   }
 }
 

@@ -8,7 +8,7 @@ pub data Page {
   port: Text,
   segments: List<Text>,
   params: List<(Text, Text)>,  // in the order of their names
-  route: Text,
+  route: Text,                 // how a fragment that chooses the page begins, if there is one
   route_segments: List<Text>,
   route_params: List<(Text, Text)>,
 }
@@ -19,7 +19,7 @@ pub const tracking_prefixes: List<Text> = ["__hs", "hsa_", "mtm_", "utm_"]
 pub const tracking_names: List<Text> = [
   "_ga", "_gl", "_hsenc", "_hsmi", "dclid", "fbclid", "gad_source", "gbraid", "gclid", "gclsrc",
   "igsh", "igshid", "jsessionid", "mc_cid", "mc_eid", "mkt_tok", "msclkid", "phpsessid",
-  "pk_campaign", "pk_kwd", "ref_src", "srsltid", "ttclid", "twclid", "wbraid", "yclid",
+  "pk_campaign", "pk_kwd", "ref_src", "srsltid", "ttclid", "twclid", "wbraid", "xtor", "yclid",
 ]
 
 // There are few, so that pages often differ in just one, and most look like a part of an address.
@@ -39,7 +39,7 @@ fn any_params(edit rng: Rng, max_count: Int) -> List<(Text, Text)> {
 }
 
 pub fn any_page(edit rng: Rng) -> Page {
-  route = pick(edit rng, ["", "", "", "#/a", "#/A", "#!a"])
+  route = pick(edit rng, ["", "", "", "", "/a", "/A", "!a", "b/a", "b=7", "b=8", "b=7&c=8"])
   Page {
     host: pick(edit rng, hosts),
     port: pick(edit rng, ["", "", "", ":8080", ":81"]),
@@ -67,15 +67,34 @@ pub fn any_spelling(edit rng: Rng, page: Page) -> Text {
   path += pick(edit rng, [
     "", "/", "/index.html", "/index.htm", "/index.html/", "/;jsessionid=AB12",
   ])
-  var route = if page.route.is_empty() { pick(edit rng, ["#", "#top", "#/"]) } else { page.route }
-  for segment in page.route_segments { route += "/{escaped(edit rng, segment, "%20")}" }
-  fragment = if page.route.is_empty() and rng.below(2) == 0 {
-    ""
-  } else {
-    route + any_query(edit rng, page.route_params)
+
+  "{scheme}://{host}{port}{path}{any_query(edit rng, page.params)}{any_fragment(edit rng, page)}"
+}
+
+fn any_fragment(edit rng: Rng, page: Page) -> Text {
+  if page.route.is_empty() and rng.below(2) == 0 { return "" }
+
+  var path = if page.route.is_empty() { pick(edit rng, ["", "top", "/", "!"]) } else { page.route }
+  for segment in page.route_segments {
+    path += pick(edit rng, ["/", "/", "%2F", "%2f"]) + escaped(edit rng, segment, "%20")
   }
 
-  "{scheme}://{host}{port}{path}{any_query(edit rng, page.params)}{fragment}"
+  "#{among_tracking(edit rng, path)}{any_query(edit rng, page.route_params)}{any_directive(edit rng)}"
+}
+
+// Puts tracking parameters before, between or after the parts that `&` separates.
+pub fn among_tracking(edit rng: Rng, text: Str) -> Text {
+  var parts: List<Text> = text.split('&').map(part => "{part}")
+  for _ in 0..rng.below(3) {
+    parts.insert(rng.below(parts.size + 1), any_tracking(edit rng))
+  }
+
+  parts.join("&")
+}
+
+// What a browser adds to a link to some words on a page.
+pub fn any_directive(edit rng: Rng) -> Text {
+  pick(edit rng, ["", "", ":~:", ":~:text=a/b&text=c?d=e:~:f"])
 }
 
 fn any_query(edit rng: Rng, params: [(Text, Text)]) -> Text {
@@ -91,7 +110,11 @@ fn any_query(edit rng: Rng, params: [(Text, Text)]) -> Text {
     }
   }
 
-  for _ in 0..rng.below(3) { parts.insert(rng.below(parts.size + 1), any_noise(edit rng)) }
+  for _ in 0..rng.below(3) {
+    noise = if rng.below(4) == 0 { "" } else { any_tracking(edit rng) }
+    parts.insert(rng.below(parts.size + 1), noise)
+  }
+
   for edit part in parts {
     if not part.is_empty() {
       part += pick(edit rng, ["", "", ";PHPSESSID=1", "&amp;utm_id=1"])
@@ -101,9 +124,14 @@ fn any_query(edit rng: Rng, params: [(Text, Text)]) -> Text {
   if parts.is_empty() { "" } else { "?{parts.join("&")}" }
 }
 
-fn any_noise(edit rng: Rng) -> Text {
+fn any_tracking(edit rng: Rng) -> Text {
   name = pick(edit rng, tracking_names + tracking_prefixes.map(prefix => "{prefix}source"))
-  pick(edit rng, ["", name, "{escaped(edit rng, name, "+")}=1", "{name.upper_ascii()}=a=b"])
+  pick(edit rng, [
+    name,
+    "{escaped(edit rng, name, "+")}=1",
+    "{name.upper_ascii()}=a=b",
+    "{name}=a/b",
+  ])
 }
 
 // Escapes what has to be, and some of what needn't be.
