@@ -3,10 +3,9 @@
 ## Open questions
 The spec leaves these open. Each says what the program does until the owner decides otherwise.
 
-- **Should more fragments choose the page?** Only `#/` and `#!` do, which falls short of rule 2. Every
-  `openstreetmap.org/#map=17/51.5/-0.1` becomes one link to the home page, and a sheet's `#gid=7` or
-  a file's `#key` is dropped for good. Keeping any fragment that has `=` or `/` would mend the first
-  two, but split the votes for `#page=3` or `#xtor=RSS`.
+- **Should an escaped separator in a fragment's own `?` part make no difference either?** It still
+  makes one there, as in a query, since `#/find?q=c%2B%2B` and `#/find?q=c++` are different pages,
+  which rule 2 keeps apart. That goes for `&`, `=`, `+` and the `?` itself.
 - **Should a moderator be able to correct a link?** Nobody can. If the first submission has a bad or
   invisible title, or a spelling that its site doesn't serve, such as `/kites/index.htm`, every
   later one is merged into that. A correction would have to leave past pages as they were.
@@ -37,7 +36,8 @@ The spec leaves these open. Each says what the program does until the owner deci
 ## Rules that must always hold
 1. I count for at most one vote on a link, however often and under whatever spelling I submit it or
    vote for it.
-2. Spellings of one address are one link, and two different pages are never merged.
+2. Spellings of one address are one link, and two different pages are never merged, even if only
+   their fragments choose them. Tracking in a fragment neither splits votes nor reaches readers.
 3. A link's score never rises just because time has passed.
 4. A past front page or its explanation never changes, whatever anyone does later.
 5. No site has more than its share of a front page.
@@ -53,9 +53,12 @@ The spec leaves these open. Each says what the program does until the owner deci
 - These don't make an address different: http or https, `www.`, the host's case or final dot, the
   usual port, `.` and `..` segments, a final slash, `index.html` or `index.htm`, percent escapes,
   the order of differently named parameters, `?a` for `?a=`, the tracking and session parameters
-  that are listed in src/address.stet, and a fragment.
-- A fragment that begins with `#/` or `#!` does, since it chooses the page, though its percent escapes
-  don't, and its own `?` part is tidied as a query is.
+  that are listed in src/address.stet, and a fragment that doesn't choose the page.
+- A fragment loses `:~:` with all that follows, and tracking or session parameters that begin it,
+  follow `&`, or are in its own `?` part, which is tidied as a query is. A tracking name goes even
+  with no value, but a path such as `#utm_zones/33` stays. A bare `#`, `#/` or `#!` goes.
+- What's left chooses the page if it begins with `!`, or has `=` or `/`, unescaped. Percent escapes
+  make no difference between two such fragments. Either way, readers get what's left.
 - A parameter such as `ref` or `si` is kept, since it's only tracking on some sites.
 - A tracking parameter may be set off by `;` or `&amp;` as well as `&`, so `?PHPSESSID=x;topic=7` and
   `?topic=7;PHPSESSID=x` are `?topic=7`. In a path, only `;jsessionid=` is a session parameter.

@@ -35,6 +35,13 @@ lists the names that it answers to. Sign up, and use the token that comes back:
 | `PUT`, `DELETE /moderators/:name` | admin | Appoints or dismisses a moderator |
 | `GET /healthz` | anyone | Says that the server is up |
 
+## Limits of tidying
+
+An address can't settle what its fragment means. Once its noise is gone, a fragment is taken to
+choose the page if it begins with `!`, or has `=` or `/` in it. So `#page=3` and `#page=4` of one
+document are two links, and pages that differ only by a plain `#word` are one. Either way, readers
+get the first submission's fragment.
+
 ## Ranking
 
     freshness = 10,000 / (1 + age in days)²

@@ -20,11 +20,11 @@ pub fn tidy(written: Str) -> Address? {
   port = if parts.port is some(number) and number != usual_port { ":{number}" } else { "" }
   path = tidy_path(parts.path)
   query = tidy_query(parts.query)
-  route = tidy_route(repaired_fragment(written))
+  fragment = tidy_fragment(repaired_fragment(written))
 
   Address {
-    url: "{scheme}://{host}{port}{path}{query}{route}",
-    identity: "{without_www(host)}{port}{path_identity(path)}?{query_identity(query)}{route_identity(route)}",
+    url: "{scheme}://{host}{port}{path}{query}{fragment}",
+    identity: "{without_www(host)}{port}{path_identity(path)}?{query_identity(query)}{fragment_identity(fragment)}",
     site: if Url.host_kind(host) is some(:name) { without_www(site.of_name(host)) } else { host },
   }
 }
@@ -73,7 +73,7 @@ const tracking_prefixes: List<Text> = ["utm_", "mtm_", "hsa_", "__hs"]
 const tracking_names: List<Text> = [
   "_ga", "_gl", "_hsenc", "_hsmi", "dclid", "fbclid", "gad_source", "gbraid", "gclid", "gclsrc",
   "igsh", "igshid", "jsessionid", "mc_cid", "mc_eid", "mkt_tok", "msclkid", "phpsessid",
-  "pk_campaign", "pk_kwd", "ref_src", "srsltid", "ttclid", "twclid", "wbraid", "yclid",
+  "pk_campaign", "pk_kwd", "ref_src", "srsltid", "ttclid", "twclid", "wbraid", "xtor", "yclid",
 ]
 
 fn is_tracking(param: Str) -> Bool {
@@ -111,32 +111,36 @@ fn repaired_fragment(written: Str) -> Text {
   escape_bare_percents(written.trim().cut('#').1 else "").percent_encode(keep: plain_in_fragment)
 }
 
-// A fragment is a place within a page, except where a site's scripts use it to choose the page.
-// Then it's a route, which has a path and a query of its own. The result is empty, or begins with
-// `#`.
-fn tidy_route(fragment: Str) -> Text {
-  (path, query) = fragment.cut('?')
-  route = "{path}{tidy_query(query)}"
-  if route.size > 1 and (route.starts_with("/") or route.starts_with("!")) {
-    "#{route}"
-  } else {
-    ""
-  }
+// Strips tracking, and the `:~:` part by which a browser points at some words. The result begins
+// with `#`, unless nothing is left.
+fn tidy_fragment(fragment: Str) -> Text {
+  (written_head, query) = fragment.cut_text(":~:").0.cut('?')
+  head = written_head.split('&').filter_map(part => tidy_fragment_part(part)).join("&")
+
+  // A final `?` is an empty query in a route, but belongs to a heading such as `#Why_kites?`.
+  is_question = query == "" and head.first_bytes(1) is not "" | "/" | "!"
+  left = if is_question { "{head}?" } else { "{head}{tidy_query(query)}" }
+  if left is "" | "/" | "!" { "" } else { "#{left}" }
 }
 
-fn route_identity(route: Str) -> Text {
-  (path, query) = (route.strip_prefix("#") else return "").cut('?')
-  "#{respelled_segments(path).join("/")}?{query_identity(query else "")}"
+// Neither an empty part nor a path, as in `#utm_zones/33`, is a parameter.
+fn tidy_fragment_part(part: Str) -> Text? {
+  if part.is_empty() or part.cut('=').0.has('/') { part } else { without_tracking(part) }
+}
+
+// An address can't say whether its fragment chooses the page or a place within it, so this goes by
+// how the fragment looks. The result is empty for a place.
+fn fragment_identity(fragment: Str) -> Text {
+  if not (fragment.starts_with("#!") or fragment.has('=') or fragment.has('/')) { return "" }
+
+  (head, query) = fragment.trim_prefix("#").cut('?')
+  "#{respell(head, plus_is_space: false).replace("%2F", "/")}?{query_identity(query else "")}"
 }
 
 fn path_identity(path: Str) -> Text {
-  var segments = respelled_segments(path)
+  var segments = path.split('/').map(segment => respell(segment, plus_is_space: false))
   while segments.last() is some("" | "index.html" | "index.htm") { _ = segments.pop() }
   segments.join("/")
-}
-
-fn respelled_segments(path: Str) -> List<Text> {
-  path.split('/').map(segment => respell(segment, plus_is_space: false))
 }
 
 // The sort is stable, since the order of a repeated parameter's values can matter.

@@ -145,6 +145,26 @@ test "any fragment loses just its noise, and chooses the page by what's left" (s
   }
 }
 
+test "what only looks like noise in a fragment reaches readers" {
+  fragment = each("#Why_kites?", "#utm_zones/33", "#&gid=1&pid=2", "#/a;utm_id=1/b", "#q=xtor")
+  expect tidied("https://a.example/{fragment}").url == "https://a.example/{fragment}"
+}
+
+test "an escaped separator makes a difference only in a fragment's own query" {
+  for (one, other, is_same) in [
+    ("#map=17/51.5&layer=a", "#map=17%2f51.5%26layer%3Da", true),
+    ("#/find?q=a&b=c", "#/find?q=a%26b=c", false),
+    ("#/find?q=c++", "#/find?q=c%2B%2B", false),
+  ] {
+    (first, second) = (tidied("https://a.example/{one}"), tidied("https://a.example/{other}"))
+    expect (first.identity == second.identity) == is_same
+  }
+}
+
+test "a route has the identity that stored links were saved with" {
+  expect tidied("https://a.example/#!/kites/2?b=1").identity == "a.example?#%21/kites/2?b=1"
+}
+
 fn chooses_the_page(name: Str) -> Bool {
   (first, second) = (tidied("https://a.example/?{name}=1"), tidied("https://a.example/?{name}=2"))
   first.identity != second.identity and first.url == "https://a.example/?{name}=1"
@@ -174,6 +194,8 @@ test "tracking is stripped after a semicolon, and from a fragment that chooses t
     ("#!/kites?fbclid=x&id=2", "#!/kites?id=2"),
     ("#/?utm_source=mail", ""),
     ("#/?id=2", "#/?id=2"),
+    ("#/kites?", "#/kites"),
+    ("#PHPSESSID=ab;topic=7&amp;utm_medium=rss", "#topic=7"),
   ] {
     address = tidied("https://a.example/{written}")
     expect address.url == "https://a.example/{expected}" and address == tidied(address.url)
