@@ -1,0 +1,61 @@
+// Runs the server on links that were saved when all of asn.au, gouv.fr or workers.dev was one site.
+import server/rules
+import server/saved_state
+import server/scenarios { anonymous }
+import ./address { Address }
+import ./ledger { Submission }
+import ./main
+import ./scene { add_link, ids_on, sign_up }
+import ./state { database }
+
+with scenarios
+
+const old_sites: List<Text> = ["asn.au", "gouv.fr", "workers.dev"]
+
+// Saves a link from each host in OLD_HOSTS with the site that it used to get, and its host for an
+// id.
+fn save_old_links() {
+  with saved_state.Store = database.open() {
+    for host in (Env.get("OLD_HOSTS") else panic("the scene sets it")).words() {
+      tidied = address.tidy("https://{host}:8443/old") else panic("it's a valid address")
+      saved = Address { ..tidied, site: host.split('.').list().last_items(2).join(".") }
+      submission = Submission { address: saved, title: "Old", member_name: "cy" }
+      _ = database.change(
+        rules.no_caller(),
+        (state, tx) => state.ledger.submit(tx, host, submission),
+      )
+    }
+
+    database.close()
+  }
+}
+
+fn main_with_old_links() -> u8 {
+  save_old_links() catch e { panic("the old links weren't saved: {e}") }
+  main.main()
+}
+
+fn with_old_links(hosts: Str, scene: fn()) {
+  scenarios.run(main_with_old_links, settings: ["OLD_HOSTS={hosts}"], scene)
+}
+
+test "a stored link keeps its site, and whoever hid that site sees nothing under it" {
+  site = each(old_sites)
+  kites = "kites.{site}"
+  with_old_links(kites, () => {
+    (ann, bo) = (sign_up("ann"), sign_up("bo"))
+    _ = bo.put("/hidden-sites/{site}", "")  // This is what hiding the host used to save.
+    expect bo.get("/hidden-sites").json_at("sites") == "[\"{site}\"]"
+
+    second = add_link(ann, "https://{kites}/new")
+    expect anonymous().get("/links/{kites}").text_at("site") == site
+    expect ids_on(bo.get("/front")).is_empty() and ids_on(ann.get("/front")) == [second, kites]
+
+    _ = ann.put("/hidden-sites/{kites}", "")
+    expect ids_on(ann.get("/front")).is_empty()
+
+    _ = ann.delete("/hidden-sites/{kites}")
+    _ = bo.delete("/hidden-sites/{site}")
+    for reader in [ann, bo] { expect ids_on(reader.get("/front")) == [second, kites] }
+  })
+}
