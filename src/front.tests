@@ -38,6 +38,21 @@ test "subdomains share their site's three places" {
   })
 }
 
+test "two clubs under asn.au neither share three places nor are hidden together" {
+  with_server(() => {
+    (ann, bo) = (sign_up("ann"), sign_up("bo"))
+    for i in 0..3 { _ = add_link(ann, "https://kites.asn.au/{i}") }
+    chess = add_link(ann, "https://www.chess.asn.au/")
+
+    page = anonymous().get("/front")
+    expect List.filled_by(page.int_at("entries.size"), i => page.text_at("entries.{i}.link.site"))
+      == ["chess.asn.au", "kites.asn.au", "kites.asn.au", "kites.asn.au"]
+
+    _ = bo.put("/hidden-sites/blog.kites.asn.au", "")
+    expect ids_on(bo.get("/front")) == [chess]
+  })
+}
+
 test "faded links fill a page that has too few fresh ones" {
   with_server(() => {
     faded = add_link(sign_up("ann"), "https://kites.example")
