@@ -66,9 +66,25 @@ test "an address's site ignores its spelling and port, and an IP address is a si
   expect tidied("http://192.0.2.7/").site == "192.0.2.7"
 }
 
+test "two hosts are one site exactly when they have one owner" {
+  // These are written out again, so that a name that's missing from the program's lists fails.
+  suffixes = """
+    com de dev fr au ac.uk co.uk com.au edu.au go.jp gob.mx gov.uk govt.nz ltd.uk me.uk ne.jp net.au
+    or.jp org.uk sch.id asn.au gouv.fr workers.dev bearblog.dev blogspot.com codeberg.page github.io
+    gitlab.io itch.io neocities.org netlify.app pages.dev substack.com tumblr.com vercel.app
+    wordpress.com
+    """
+
+  (subdomain, owner) = (each("", "www.", "blog.", "a.b."), each("kites", "myasn", "coworkers"))
+  for suffix in suffixes.words() {
+    expect tidied("https://{subdomain}{owner}.{suffix}/").site == "{owner}.{suffix}"
+  }
+}
+
 // A member hides or unhides a site by the name that a link shows for it.
 test "a site's own name is on that site, and so are its subdomains" {
-  host = each("", "www.", "www.www.", "a.www.", "a.b.") + each("gov.uk", "github.io", "example.com")
+  host = each("", "www.", "www.www.", "a.www.", "a.b.")
+    + each("gov.uk", "github.io", "asn.au", "example.com")
   site = tidied("https://{host}/").site
   expect tidied("https://{site}/").site == site
   expect tidied("https://news.www.gov.uk/").site == tidied("https://www.gov.uk/").site
