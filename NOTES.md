@@ -23,9 +23,6 @@ The spec leaves these open. Each says what the program does until the owner deci
 - **Should changes to hidden sites have a quota?** They have none, and each saves the member's whole
   list again. One member with the longest list made the server write 200 MB a second, which slowed
   other writes from 1 ms to 8 ms.
-- **Should sites follow the whole public suffix list?** Short built-in lists stand in for it. So all of
-  gouv.fr, asn.au or workers.dev shares three places and is hidden as one, while whoever owns a name
-  such as go.to gets three places for each subdomain.
 - **What should happen if the machine's clock jumps far ahead?** It's believed. After two seconds at
   a year ahead, every link has faded, and new ones don't age for a year. Nothing undoes that but a
   backup. The alternative is to refuse a large jump until the operator confirms it.
@@ -39,10 +36,11 @@ The spec leaves these open. Each says what the program does until the owner deci
 2. Spellings of one address are one link, and two different pages are never merged, even if only
    their fragments choose them. Tracking in a fragment neither splits votes nor reaches readers.
 3. A link's score never rises just because time has passed.
-4. A past front page or its explanation never changes, whatever anyone does later.
+4. A past front page or its explanation never changes, whatever anyone does later, and however
+   addresses or sites come to be told apart.
 5. No site has more than its share of a front page.
 6. I never see a site that I've hidden on my front page, and nobody else can see or change what I
-   hide.
+   hide. Nothing that I hid comes back when a site is split.
 7. Only a moderator can penalize a link or give it a second chance.
 8. A link gets at most one second chance, and nothing else makes it new again.
 
@@ -68,8 +66,11 @@ The spec leaves these open. Each says what the program does until the owner deci
 - A title or a reason is one line of at most 300 characters, with no mark that sets the direction of
   text, such as U+200E.
 - A site is a registered name with all of its subdomains, so hiding blog.example.com hides all of
-  example.com. The lists in src/site.stet make exceptions for names such as example.co.uk and
-  ann.github.io.
+  example.com. The lists in src/site.stet make exceptions for names such as example.co.uk,
+  kites.asn.au and ann.github.io.
+- A link that was saved with the site asn.au, gouv.fr or workers.dev keeps it, and counts against that
+  site's three places. Hiding its host hides it too, and not other owners' links.
+- Hiding one of those three hides all that's under it, until that very name is unhidden.
 
 **Pages**
 - A link whose score has faded to 0 is still shown if there's room.

@@ -25,8 +25,26 @@ pub fn tidy(written: Str) -> Address? {
   Address {
     url: "{scheme}://{host}{port}{path}{query}{fragment}",
     identity: "{without_www(host)}{port}{path_identity(path)}?{query_identity(query)}{fragment_identity(fragment)}",
-    site: if Url.host_kind(host) is some(:name) { without_www(site.of_name(host)) } else { host },
+    site: if Url.host_kind(host) is some(:name) { site_of_name(host) } else { host },
   }
+}
+
+fn site_of_name(host: Str) -> Text { without_www(site.of_name(host)) }
+
+// Where a site has been split, this is the site that a link would have if it had been saved on the
+// other side of the split. Hiding either hides the link.
+pub fn other_site(tidy_url: Str, saved_site: Str) -> Text? {
+  // Whoever hid one of these three sees nothing from the sites under it.
+  claim if saved_site.cut('.').1 is some(parent)
+      and parent is "asn.au" | "gouv.fr" | "workers.dev" {
+    result == parent
+  }
+
+  if not site.was_split(saved_site) { return site.split_from(saved_site) }
+
+  // A page asks this of every link, so it doesn't tidy the whole address again.
+  host_and_port = try tidy_url.split('/').get(2)
+  site_of_name(host_and_port.cut(':').0)
 }
 
 // DNS has no longer name.

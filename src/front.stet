@@ -8,6 +8,7 @@ import server/http { IfSignedIn, Request }
 import server/private_rows { Private }
 import server/verbs { Verbs }
 import ./access
+import ./address
 import ./ledger { Ledger, is_before }
 import ./links { LinkView }
 import ./ranking { Absence, Candidate, Entry, Ranking }
@@ -27,7 +28,7 @@ fn entries_at(ledger: Ledger, at: Moment, hidden: Set<Text>) -> List<Entry> {
   claim result.size <= 30
   claim every site: Text { result.count(entry => entry.link.site == site) <= 3 }
   claim every entry in result {
-    ledger.had(entry.link, at) and not entry.link.is_buried and not hidden.has(entry.link.site)
+    ledger.had(entry.link, at) and not entry.link.is_buried and not entry.link.is_hidden(hidden)
   }
 
   claim every one in result { result.count(entry => entry.link.id == one.link.id) == 1 }
@@ -54,7 +55,7 @@ fn entries_at(ledger: Ledger, at: Moment, hidden: Set<Text>) -> List<Entry> {
     invariant every entry in so_far.best {
       ledger.had(entry.link, at)
         and not entry.link.is_buried
-        and not hidden.has(entry.link.site)
+        and not entry.link.is_hidden(hidden)
         and not is_before(entry.link.aged_from, reached)
     }
 
@@ -229,14 +230,19 @@ fn placing_of(ledger: Ledger, id: Str, at: Moment, hidden: Set<Text>) -> Placing
   Placing {
     left_out: absence,
     link,
-    reasons: reasons.for_score(link) + [reasons.for_absence(absence, link)],
+    reasons: reasons.for_score(link) + [reasons.for_absence(absence, candidate, hidden)],
   }
+}
+
+spec fn is_from_any(link: LinkView, sites: Set<Text>) -> Bool {
+  sites.has(link.site)
+    or (address.other_site(link.url, link.site) is some(other) and sites.has(other))
 }
 
 spec fn is_true_of(absence: Absence, link: LinkView, entries: [Entry], hidden: Set<Text>) -> Bool {
   match absence {
     :buried => link.penalty?.percent == 100
-    :hidden_site => hidden.has(link.site)
+    :hidden_site => is_from_any(link, hidden)
     :site_limit =>
       entries.count(entry => entry.link.site == link.site and entry.link.score >= link.score) >= 3
     :page_full => entries.count(entry => entry.link.score >= link.score) >= 30

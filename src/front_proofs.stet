@@ -134,6 +134,12 @@ pub fn a_past_explanation_never_changes(
     later_changes_leave_the_entries_alone(before.ledger, after.ledger, at, hidden)
   }
 
+  prove every link: Candidate { after.ledger.had(link, at) == before.ledger.had(link, at) }
+  prove (first is :replied(_)) == (again is :replied(_))
+  prove if first is :replied(_) and again is :replied(_) {
+    before.ledger.candidate(id, at) == after.ledger.candidate(id, at)
+  }
+
   proof_only(identical(again, first))
 }
 
@@ -142,13 +148,25 @@ pub fn a_hidden_site_is_never_shown(
   reader: IfSignedIn<Text>,
   asked: Moment?,
   sites: Set<Text>,
+  index: Int,
 ) -> ProofOnly<Bool> {
   claim succeeds and result
 
   member = reader.caller else return proof_only(true)
   state.hidden_sites.put(member.id, Private(member.id, HiddenSites { sites }))
   page = page_for(state, reader, asked)
-  proof_only(every placing in page.entries { not sites.has(placing.link.site) })
+  placing = page.entries.get(index) else return proof_only(true)
+  other_site = address.other_site(placing.link.url, placing.link.site)
+  spec hidden = hidden_for(state, reader)
+  prove identical(hidden, sites)
+  spec entries = entries_at(state.ledger, page.at, hidden)
+  prove not entries[index].link.is_hidden(hidden)
+  prove placing.shows(state.ledger, page.at, entries, index)
+  prove state.ledger.had(entries[index].link, page.at)
+  prove entries[index].link.other_site == other_site
+  proof_only(
+    not sites.has(placing.link.site) and not (other_site is some(site) and sites.has(site))
+  )
 }
 
 // What `owner` hides makes no difference to anyone else's page, explanation or refusal.

@@ -20,6 +20,8 @@ pub data Link { address: Address, title: Text, submitted_by: Text, submitted_at:
 // The identity that the link would get now. It's not the saved one if tidying has since improved.
 fn Link.identity_today(self) -> Text? { address.tidy(@address.url)?.identity }
 
+fn Link.other_site(self) -> Text? { address.other_site(@address.url, @address.site) }
+
 // The indexes are built at each start. Several links may have the same key in `retidied`, if they
 // were taken for different pages when they were saved.
 data LinkIndexes { identity: store.Index<Text>, retidied: store.Index<Text> }
@@ -91,9 +93,12 @@ pub fn Ledger.candidate(self, id: Str, at: Moment) -> Candidate? {
   claim every link: Candidate { (result == some(link)) == (link.id == id and @had(link, at)) }
 
   standing = try @standing_at(id, at)
+  (site, other_site) = @links.read(id, link => (link.address.site, link.other_site()))
+    else panic("a link is never removed")
   Candidate {
     id,
-    site: @links.read(id, link => link.address.site) else panic("a link is never removed"),
+    site,
+    other_site,
     score: standing.score(at),
     aged_from: standing.aged_from,
     is_buried: standing.is_buried(),

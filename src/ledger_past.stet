@@ -15,15 +15,18 @@ pub spec fn Ledger.stood(self, id: Str, at: Moment, standing: Standing) -> Bool 
   }
 }
 
-// There was such a link at that time, with this site, score, age and penalty.
+// There was such a link at that time, with these sites, score, age and penalty.
 pub spec fn Ledger.had(self, link: Candidate, at: Moment) -> Bool {
-  @links.row(link.id)?.address.site == link.site and any time: Moment {
-    @is_latest(link.id, time, at)
-      and @history.row((link.id, time)) is some(standing)
-      and link.score == standing.score_by_formula(at)
-      and link.aged_from == standing.aged_from
-      and link.is_buried == (standing.penalty?.percent == 100)
-  }
+  @links.row(link.id) is some(saved)
+    and saved.address.site == link.site
+    and saved.other_site() == link.other_site
+    and any time: Moment {
+      @is_latest(link.id, time, at)
+        and @history.row((link.id, time)) is some(standing)
+        and link.score == standing.score_by_formula(at)
+        and link.aged_from == standing.aged_from
+        and link.is_buried == (standing.penalty?.percent == 100)
+    }
 }
 
 pub spec fn is_before(time: Moment, end: Moment?) -> Bool {

@@ -4,7 +4,22 @@ part ranking_proofs
 pub const page_size = 30
 pub const site_limit = 3
 
-pub data Candidate { id: Text, site: Text, score: Size, aged_from: Moment, is_buried: Bool = false }
+pub data Candidate {
+  id: Text,
+  site: Text,
+  other_site: Text? = none,  // Hiding this hides the link too. It has no part in the site limit.
+  score: Size,
+  aged_from: Moment,
+  is_buried: Bool = false,
+}
+
+// Which of a reader's hidden sites hides this link, if any.
+pub fn Candidate.hidden_as(self, hidden: Set<Text>) -> Str? {
+  if hidden.has(@site) { return @site }
+  if @other_site is some(other) and hidden.has(other) { other } else { none }
+}
+
+pub fn Candidate.is_hidden(self, hidden: Set<Text>) -> Bool { @hidden_as(hidden) is not none }
 
 // The counts are of links that would be above this one, but for the reader's hidden sites and the
 // limit on a site.
@@ -15,7 +30,7 @@ pub type Absence = buried | hidden_site | site_limit | page_full
 // Why a link can't be added below `entries`, or none if it can.
 pub fn absence(entries: [Entry], hidden: Set<Text>, link: Candidate) -> Absence? {
   if link.is_buried { return :buried }
-  if hidden.has(link.site) { return :hidden_site }
+  if link.is_hidden(hidden) { return :hidden_site }
   if entries.count(entry => entry.link.site == link.site) >= site_limit { return :site_limit }
   if entries.size >= page_size { return :page_full }
   none
@@ -34,7 +49,7 @@ pub spec fn is_placed_or_beaten(link: Candidate, entries: [Entry]) -> Bool {
 }
 
 pub spec fn is_treated_fairly(link: Candidate, entries: [Entry], hidden: Set<Text>) -> Bool {
-  link.is_buried or hidden.has(link.site) or is_placed_or_beaten(link, entries)
+  link.is_buried or link.is_hidden(hidden) or is_placed_or_beaten(link, entries)
 }
 
 fn outranks(a: Candidate, b: Candidate) -> Bool { (a.score, a.aged_from) > (b.score, b.aged_from) }
@@ -120,7 +135,7 @@ pub fn Ranking.is_full(self) -> Bool { @best.size == page_size }
 pub fn Ranking.with_link(take self, link: Candidate, hidden: Set<Text>) -> Ranking {
   claim every entry in result.best {
     (old @best).has(entry)
-      or (entry.link == link and not link.is_buried and not hidden.has(link.site))
+      or (entry.link == link and not link.is_buried and not link.is_hidden(hidden))
   }
 
   claim every one: Candidate {
@@ -142,7 +157,7 @@ pub fn Ranking.with_link(take self, link: Candidate, hidden: Set<Text>) -> Ranki
   Ranking { best, seen_by_score } = take self
   var entries = best, counts = seen_by_score
   edit seen = counts.get_or_insert(link.score, Seen {})
-  if hidden.has(link.site) {
+  if link.is_hidden(hidden) {
     seen.hidden += 1
   } else {
     offer_place(edit entries, Entry {

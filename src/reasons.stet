@@ -1,6 +1,6 @@
 // Says in words why a link is where it is.
 import ./links { LinkView }
-import ./ranking { Absence, Entry, page_size, site_limit }
+import ./ranking { Absence, Candidate, Entry, page_size, site_limit }
 
 pub fn for_score(link: LinkView) -> List<Text> {
   age = age_in_words(link.age_minutes)
@@ -53,10 +53,10 @@ pub fn for_position(entries: [Entry], index: Int) -> List<Text> {
   reasons
 }
 
-pub fn for_absence(absence: Absence, link: LinkView) -> Text {
+pub fn for_absence(absence: Absence, link: Candidate, hidden: Set<Text>) -> Text {
   match absence {
     :buried => "A penalty of 100% keeps it off the page."
-    :hidden_site => "You hide {link.site}."
+    :hidden_site => "You hide {link.hidden_as(hidden) else panic("the link is hidden")}."
     :site_limit => "The {site_limit} places for {link.site} went to links that rank above it."
     :page_full => "The {page_size} places on the page went to links that rank above it."
   }

@@ -14,11 +14,25 @@ const shared_hosts: List<Text> = [
   "wordpress.com",
 ]
 
+// These are shared too, but each used to count as one site. Links that were saved then still have
+// it for their site, and members may still hide it.
+const split_sites: List<Text> = ["asn.au", "gouv.fr", "workers.dev"]
+
+pub fn was_split(site: Str) -> Bool { split_sites.has(site) }
+
+// The site that this one used to be a part of, if any.
+pub fn split_from(site: Str) -> Str? {
+  parent = try site.cut('.').1
+  if was_split(parent) { parent } else { none }
+}
+
 // `name` is a host name in lowercase, and not an IP address.
 pub fn of_name(name: Str) -> Text {
   labels = name.split('.').list()
   [second_level, top_level] = labels.last_items(2) else return name
-  is_shared = shared_hosts.has("{second_level}.{top_level}")
+  suffix = "{second_level}.{top_level}"
+  is_shared = shared_hosts.has(suffix)
+    or was_split(suffix)
     or (top_level.size == 2 and country_registries.has(second_level))
 
   labels.last_items(if is_shared { 3 } else { 2 }).join(".")

@@ -1,4 +1,5 @@
 // Runs the server on links that were saved when all of asn.au, gouv.fr or workers.dev was one site.
+import json
 import server/rules
 import server/saved_state
 import server/scenarios { anonymous }
@@ -57,5 +58,57 @@ test "a stored link keeps its site, and whoever hid that site sees nothing under
     _ = ann.delete("/hidden-sites/{kites}")
     _ = bo.delete("/hidden-sites/{site}")
     for reader in [ann, bo] { expect ids_on(reader.get("/front")) == [second, kites] }
+  })
+}
+
+test "hiding a club hides its stored and new links and no other club's, and the reason names it" {
+  site = each(old_sites)
+  (kites, chess) = ("kites.{site}", "chess.{site}")
+
+  // Each is a host, with the site that it has today.
+  hosts = [("blog.{kites}", kites), ("www.{chess}", chess), ("www.{site}", site)]
+  with_old_links(hosts.map(host => host.0).join(" "), () => {
+    ann = sign_up("ann")
+    links = hosts + hosts.map(((host, owner)) => (add_link(ann, "https://{host}/new"), owner))
+    for (host, hidden) in hosts {
+      _ = ann.put("/hidden-sites/{host}", "")
+      shown = ids_on(ann.get("/front"))
+      for (id, owner) in links {
+        is_hidden = hidden == owner or hidden == site
+        reasons = json.decode<List<Text>>(ann.get("/front/{id}").json_at("reasons"))
+        expect shown.has(id) == not is_hidden and reasons.has("You hide {hidden}.") == is_hidden
+      }
+
+      _ = ann.delete("/hidden-sites/{host}")
+    }
+  })
+}
+
+test "unhiding one club brings nothing back for a member who hides all of asn.au" {
+  with_old_links("kites.asn.au", () => {
+    bo = sign_up("bo")
+    _ = add_link(bo, "https://kites.asn.au/new")
+    _ = bo.put("/hidden-sites/asn.au", "")
+    expect bo.delete("/hidden-sites/kites.asn.au").status() == 204
+    expect ids_on(bo.get("/front")).is_empty()
+  })
+}
+
+test "hiding a name that was never one site still hides nothing under it" {
+  with_old_links("kites.asn.au", () => {
+    bo = sign_up("bo")
+    for name in ["github.io", "co.uk", "au"] {
+      _ = add_link(bo, "https://kites.{name}/")
+      expect bo.put("/hidden-sites/{name}", "").status() == 204
+    }
+
+    expect ids_on(bo.get("/front")).size == 4
+  })
+}
+
+test "a repeat joins a stored link, which keeps its site" {
+  with_old_links("kites.asn.au", () => {
+    again = scene.submit(sign_up("ann"), "https://kites.asn.au:8443/old")
+    expect again.int_at("votes") == 2 and again.text_at("site") == "asn.au"
   })
 }
