@@ -1,4 +1,4 @@
-import server/scenarios { anonymous }
+import server/scenarios { anonymous, wait }
 import server/two_worlds
 import ./scene { add_link, ids_on, sign_up, with_server }
 
@@ -42,6 +42,25 @@ test "a member hides at most 1,000 sites, and only real host names" {
     }
 
     expect ann.put("/hidden-sites/extra.example", "").text_at("error") == "too_many_sites"
+  })
+}
+
+test "a member has 2,000 hides and unhides a day, apart from their votes" {
+  with_server(() => {
+    (ann, bo, path) = (sign_up("ann"), sign_up("bo"), "/hidden-sites/example.com")
+    id = add_link(ann, "https://example.com/")
+    for _ in 0..1000 {
+      expect bo.put(path, "").status() == 204 and bo.delete(path).status() == 204
+    }
+
+    expect bo.put(path, "").status() == 429 and bo.get("/hidden-sites").json_at("sites") == "[]"
+    expect scene.vote(bo, id).status() == 200 and ids_on(bo.get("/front")) == [id]
+    expect ann.put(path, "").status() == 204
+
+    wait(23h)
+    expect bo.put(path, "").status() == 429
+    wait(2h)
+    expect bo.put(path, "").status() == 204
   })
 }
 
