@@ -8,6 +8,7 @@ import server/config
 import server/http
 import server/members
 import server/private_rows
+import server/rate
 import server/saved_state
 import ./access
 import ./accounts
@@ -21,14 +22,28 @@ import ./timekeeper
 claim never uses private_rows.read_as except [access.sites_hidden_by]
 claim never uses members.set_role except [moderation.set_role, members.add_admin_from_env]
 
+claim never uses saved_state.Database.write except [
+  accounts.add_routes,
+  add_member_routes,
+  moderation.add_routes,
+]
+
 fn add_routes(edit router: http.Router<Text>) {
   accounts.add_routes(edit router)
-  links.add_routes(edit router)
-  front.add_routes(edit router)
-  hidden_sites.add_routes(edit router)
+  add_member_routes(edit router)
   moderation.add_routes(edit router)
   timekeeper.add_task(edit router)
   router.health("/healthz", () => true)
+}
+
+fn add_member_routes(edit router: http.Router<Text>) {
+  // Whatever they save is charged to a quota, so no member can keep the disk busy without end.
+  claim before saved_state.Database.write(_, _, _, _) { rate.enforce returned _ }
+  claim never uses saved_state.Database.change
+
+  links.add_routes(edit router)
+  front.add_routes(edit router)
+  hidden_sites.add_routes(edit router)
 }
 
 // A session that has ended gets 401 from the front page too. The library would treat that reader as
