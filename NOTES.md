@@ -20,9 +20,6 @@ The spec leaves these open. Each says what the program does until the owner deci
   each with its own vote. One address may make 600 at once, and so submit 450,000 links in two
   minutes. Those would fill the page, and make each request for it take about 0.7 s for 100 days.
   Invitations would stop that, and no route yet disables an account.
-- **Should changes to hidden sites have a quota?** They have none, and each saves the member's whole
-  list again. One member with the longest list made the server write 200 MB a second, which slowed
-  other writes from 1 ms to 8 ms.
 - **What should happen if the machine's clock jumps far ahead?** It's believed. After two seconds at
   a year ahead, every link has faded, and new ones don't age for a year. Nothing undoes that but a
   backup. The alternative is to refuse a large jump until the operator confirms it.
@@ -87,6 +84,8 @@ The spec leaves these open. Each says what the program does until the owner deci
 **Members**
 - Who voted is never shown. A link's first submitter is, and so are a moderator's name and reason.
 - A link has one penalty at a time, which lasts through repeat submissions and a second chance.
-- A member has 1,000 submissions, votes and withdrawals in any 24 hours, counted afresh after a
-  restart, and may hide 1,000 sites.
+- A member has 1,000 submissions, votes and withdrawals in any 24 hours, and apart from those, 2,000
+  hides and unhides. Beyond either they get 429, and nothing changes. A request counts even if it
+  changes nothing, and both counts start afresh after a restart.
+- A member may hide 1,000 sites.
 - Accounts can't be deleted.

@@ -3,6 +3,7 @@ import error
 import json { Json }
 import server/http { Request, Response, SignedIn }
 import server/private_rows { Private }
+import server/rate
 import server/saved_state { Tx }
 import server/verbs { Verbs }
 import ./access
@@ -17,6 +18,9 @@ pub fn add_routes(edit router: http.Router<Text>) {
 
 const max_hidden_sites = 1000
 
+// Each hide or unhide saves the member's whole list again.
+const daily_quota = rate.Rate { name: "hides_and_unhides", n: 2000, per: 24h }
+
 data SitesView is Json { sites: List<Text> }
 
 fn list(caller: SignedIn<Text>) -> SitesView {
@@ -25,6 +29,7 @@ fn list(caller: SignedIn<Text>) -> SitesView {
 
 fn hide(caller: SignedIn<Text>, request: Request, host: Str) -> Response {
   site = site_of(host)
+  rate.enforce(daily_quota, caller.id)
   database.write(request, caller, (state, tx) => {
     var sites = access.sites_hidden_by(state, tx.user_id)
     _ = sites.add(site)
@@ -38,6 +43,7 @@ fn hide(caller: SignedIn<Text>, request: Request, host: Str) -> Response {
 
 fn unhide(caller: SignedIn<Text>, request: Request, host: Str) -> Response {
   site = site_of(host)
+  rate.enforce(daily_quota, caller.id)
   database.write(request, caller, (state, tx) => {
     var sites = access.sites_hidden_by(state, tx.user_id)
     sites.retain(hidden => hidden != site)

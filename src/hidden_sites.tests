@@ -1,3 +1,4 @@
+import tasks
 import server/scenarios { anonymous, wait }
 import server/two_worlds
 import ./scene { add_link, ids_on, sign_up, with_server }
@@ -61,6 +62,22 @@ test "a member has 2,000 hides and unhides a day, apart from their votes" {
     expect bo.put(path, "").status() == 429
     wait(2h)
     expect bo.put(path, "").status() == 204
+  })
+}
+
+test "a member's sessions share the quota, even at the same time, and a refusal changes nothing" {
+  with_server(() => {
+    sessions = [sign_up("bo"), scene.log_in("bo")]
+    for _ in 0..1999 {
+      expect sessions[0].delete("/hidden-sites/example.com").status() == 204
+    }
+
+    replies = tasks.map_index(4, i => sessions[i % 2].put("/hidden-sites/site{i}.example", ""))
+    expect replies.map(reply => reply.status()).sorted() == [204, 429, 429, 429]
+
+    winner = replies.find_where(reply => reply.status() == 204) else panic("one was accepted")
+    expect sessions[1].delete("/hidden-sites/site{winner}.example").status() == 429
+    expect sessions[1].get("/hidden-sites").json_at("sites") == "[\"site{winner}.example\"]"
   })
 }
 
