@@ -1,31 +1,9 @@
 # Notes
 
 ## Open questions
-The spec leaves these open. Each says what the program does until the owner decides otherwise.
-
 - **Should an escaped separator in a fragment's own `?` part make no difference either?** It still
   makes one there, as in a query, since `#/find?q=c%2B%2B` and `#/find?q=c++` are different pages,
   which rule 2 keeps apart. That goes for `&`, `=`, `+` and the `?` itself.
-- **Should a moderator be able to correct a link?** Nobody can. If the first submission has a bad or
-  invisible title, or a spelling that its site doesn't serve, such as `/kites/index.htm`, every
-  later one is merged into that. A correction would have to leave past pages as they were.
-- **Which hidden sites apply to a past page?** Those that the reader hides today, so that they're
-  never shown one. The other links keep the order that they had. A request that isn't signed in
-  gets the past page with nothing hidden.
-- **What makes a link "overlooked"?** The moderator judges that. The program only insists that a
-  link gets one second chance.
-- **Should a repeat submission make an old link new again?** It doesn't. It adds a vote, and the
-  link keeps its age until a moderator gives it a second chance.
-- **Who is a member?** Anyone who signs up. Nothing stops one person from having several accounts,
-  each with its own vote. One address may make 600 at once, and so submit 450,000 links in two
-  minutes. Those would fill the page, and make each request for it take about 0.7 s for 100 days.
-  Invitations would stop that, and no route yet disables an account.
-- **What should happen if the machine's clock jumps far ahead?** It's believed. After two seconds at
-  a year ahead, every link has faded, and new ones don't age for a year. Nothing undoes that but a
-  backup. The alternative is to refuse a large jump until the operator confirms it.
-- **Should stored links be merged when tidying improves?** They aren't. If two turn out to be the same
-  page, both stay, each with its own votes and penalty. Repeats go to the one that was saved in
-  today's form, or else to the oldest.
 
 ## Rules that must always hold
 1. I count for at most one vote on a link, however often and under whatever spelling I submit it or
@@ -59,7 +37,10 @@ The spec leaves these open. Each says what the program does until the owner deci
   `?topic=7;PHPSESSID=x` are `?topic=7`. In a path, only `;jsessionid=` is a session parameter.
 - No address is ever fetched, so a redirect or a shortened address is a link of its own.
 - A link keeps the first submission's title, its address less the noise, and the site that it was
-  saved with. None can be edited, and a link can't be deleted.
+  saved with. For now not even a moderator can correct those, and a link can't be deleted.
+- Stored links don't merge when tidying improves. If two turn out to be the same page, both stay, each
+  with its own votes and penalty. Repeats go to the one that was saved in today's form, or else to
+  the oldest.
 - A title or a reason is one line of at most 300 characters, with no mark that sets the direction of
   text, such as U+200E.
 - A site is a registered name with all of its subdomains, so hiding blog.example.com hides all of
@@ -70,6 +51,9 @@ The spec leaves these open. Each says what the program does until the owner deci
 - Hiding one of those three hides all that's under it, until that very name is unhidden.
 
 **Pages**
+- A repeat submission adds a vote, and doesn't renew the link's age.
+- A past page leaves out the sites that its reader hides today. The other links keep the order that
+  they had. A request that isn't signed in gets the page with nothing hidden.
 - A link whose score has faded to 0 is still shown if there's room.
 - Only front pages leave out hidden sites and fully penalized links. `GET /links` has them all.
 - A reader whose session has ended gets 401, and not a guest's page.
@@ -77,11 +61,13 @@ The spec leaves these open. Each says what the program does until the owner deci
   old. Asking for that `at` gives the same page again.
 - An `at` in the last second, or the next, waits until it's final. A later one gets 400. While the
   disk is full, the last saved page is served, and times after it get 503.
-- If the machine's clock is set back, links stop aging until it has caught up.
+- The machine's clock is believed. If it's set back, links stop aging until it has caught up.
 - Past pages are worked out with today's formula and limits, so a change to those has to keep the
   old ones for earlier times.
 
 **Members**
+- Anyone may sign up, and each account has its own vote.
+- The moderator judges which links were overlooked.
 - Who voted is never shown. A link's first submitter is, and so are a moderator's name and reason.
 - A link has one penalty at a time, which lasts through repeat submissions and a second chance.
 - A member has 1,000 submissions, votes and withdrawals in any 24 hours, and apart from those, 2,000

@@ -35,6 +35,15 @@ lists the names that it answers to. Sign up, and use the token that comes back:
 | `PUT`, `DELETE /moderators/:name` | admin | Appoints or dismisses a moderator |
 | `GET /healthz` | anyone | Says that the server is up |
 
+## Warnings for the operator
+
+**Anyone may sign up.** One person can have many accounts, each with its own vote and quotas, and no
+route disables one. One address may make 600 at once, and so submit 450,000 links in two minutes.
+Those would fill the page, and make each request for it take about 0.7 s for 100 days.
+
+**The machine's clock is believed.** If it's a year ahead for just two seconds, every link fades, and
+new ones don't age for a year. Only restoring a backup undoes that.
+
 ## Limits of tidying
 
 An address can't settle what its fragment means. Once its noise is gone, a fragment is taken to
