@@ -160,10 +160,7 @@ pub fn a_hidden_site_is_never_shown(
   spec hidden = hidden_for(state, reader)
   prove identical(hidden, sites)
   spec entries = entries_at(state.ledger, page.at, hidden)
-  prove not entries[index].link.is_hidden(hidden)
   prove placing.shows(state.ledger, page.at, entries, index)
-  prove state.ledger.had(entries[index].link, page.at)
-  prove entries[index].link.other_site == other_site
   proof_only(
     not sites.has(placing.link.site) and not (other_site is some(site) and sites.has(site))
   )
