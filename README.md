@@ -81,7 +81,7 @@ are only tested.
 | Age never raises a score | A score is exactly what the formula above gives. With its votes and moderation unchanged, it's never higher at a later time | That ages keep up with the machine's clock, also after a disk failure |
 | A past page never changes | No change edits a link, or the history up to the latest time that was saved. After any number of changes, a page or a link's explanation for such a time is the same, numbers and reasons included, for a reader who hides the same sites. Each link is shown as it was at that time, and no route can build a page or a link's view for a later one | That a request waits until its time is final. If it didn't, a check on every call would refuse it. That what was saved survives crashes, a full disk and a clock that's set back |
 | The page is fair | It's in order, has no link twice, and has at most 30 with at most 3 from a site. Of all the links there were, it leaves one out only if it's fully penalized, hidden, or beaten to every place that it could take. An explanation gives the link's position on that page, or a true cause for its absence | The wording of the reasons, and their counts of links that were passed. Pages, counts and explanations are compared with a slow model. That a flood of links doesn't use up a request's memory |
-| Hidden sites | A reader's page has no link from a site that they've saved as hidden, or from a site directly under a hidden `asn.au`, `gouv.fr` or `workers.dev`. A member changes only their own. What one member hides makes no difference to anyone else's page or explanation, or to a refusal of one | That hiding a host saves its site, that any new link can be hidden, that a link which was saved with one of those three sites can be hidden by its host, that an explanation uses the reader's hidden sites, and that no other route reveals them. Timing is neither proved nor tested |
+| Hidden sites | A reader's page has no link from a site that they've saved as hidden, or from a site directly under a hidden `asn.au`, `gouv.fr` or `workers.dev`. A member changes only their own. What one member hides makes no difference to anyone else's page or explanation, or to a refusal of one | That hiding a host saves its site, that any new link can be hidden, that a link which was saved with one of those three sites can be hidden by its host, that hiding any other name hides only its own links, that an explanation uses the reader's hidden sites, and that no other route reveals them. Timing is neither proved nor tested |
 | Quotas | The routes for links, votes and hidden sites save only after charging a quota | That it's the caller's quota, and its size: 1,000 submissions, votes and withdrawals a day, and 2,000 hides and unhides |
 | Moderation | Only a moderator changes a link's penalty or restarts its age. Its age restarts only at a second chance, and it gets at most one. The route that sets a role does so only for the admin | That a moderator's valid request takes effect |
 
