@@ -1,23 +1,24 @@
 # Notes
 
 ## Open questions
-- **Should an escaped separator in a fragment's own `?` part make no difference either?** It still
-  makes one there, as in a query, since `#/find?q=c%2B%2B` and `#/find?q=c++` are different pages,
-  which rule 2 keeps apart. That goes for `&`, `=`, `+` and the `?` itself.
+None.
 
 ## Rules that must always hold
 1. I count for at most one vote on a link, however often and under whatever spelling I submit it or
-   vote for it.
-2. Spellings of one address are one link, and two different pages are never merged, even if only
+   vote for it. I count once in a group, however many of its links I voted for.
+2. Spellings of one address are one link, and tidying never merges two different pages, even if only
    their fragments choose them. Tracking in a fragment neither splits votes nor reaches readers.
 3. A link's score never rises just because time has passed.
 4. A past front page or its explanation never changes, whatever anyone does later, and however
-   addresses or sites come to be told apart.
+   addresses or sites come to be told apart. It shows the merges that were in force at its time.
 5. No site has more than its share of a front page.
 6. I never see a site that I've hidden on my front page, and nobody else can see or change what I
    hide. Nothing that I hid comes back when a site is split.
-7. Only a moderator can penalize a link or give it a second chance.
-8. A link gets at most one second chance, and nothing else makes it new again.
+7. Only a moderator can penalize a link, give it a second chance, merge it or undo a merge.
+8. A link gets at most one second chance, and nothing else makes its own age start again. A group
+   ages from its earliest second chance, or else its earliest submission, and never from a merge.
+9. Neither merging nor undoing adds, loses or moves a vote of mine.
+10. A merge that's undone, with nothing between, leaves every link as it would have been without it.
 
 ## Other rules
 **Addresses**
@@ -32,10 +33,12 @@
   with no value, but a path such as `#utm_zones/33` stays. A bare `#`, `#/` or `#!` goes.
 - What's left chooses the page if it begins with `!`, or has `=` or `/`, unescaped. Percent escapes
   make no difference between two such fragments. Either way, readers get what's left.
+- In a fragment's own `?` part, an escaped `&`, `=`, `+` or `?` does make a difference, as in a query.
 - A parameter such as `ref` or `si` is kept, since it's only tracking on some sites.
 - A tracking parameter may be set off by `;` or `&amp;` as well as `&`, so `?PHPSESSID=x;topic=7` and
   `?topic=7;PHPSESSID=x` are `?topic=7`. In a path, only `;jsessionid=` is a session parameter.
-- No address is ever fetched, so a redirect or a shortened address is a link of its own.
+- No address is ever fetched, so a redirect or a shortened address is a link of its own, until a
+  moderator merges it.
 - A link keeps the first submission's title, its address less the noise, and the site that it was
   saved with. For now not even a moderator can correct those, and a link can't be deleted.
 - Stored links don't merge when tidying improves. If two turn out to be the same page, both stay, each
@@ -49,6 +52,23 @@
 - A link that was saved with the site asn.au, gouv.fr or workers.dev keeps it, and counts against that
   site's three places. Hiding its host hides it too, and not other owners' links.
 - Hiding one of those three hides all that's under it, until that very name is unhidden.
+
+**Merges**
+- The moderator judges what's the same page, and which link to keep. A kept link and its duplicates
+  are a group.
+- A vote or repeat submission belongs to the link whose id or address was used. A withdrawal through
+  any link of a group removes the member's votes from all of them. Each reply shows the kept link.
+- A kept link has its group's votes and age, also in a tie. If any link of the group has had a second
+  chance, it shows the earliest, and is refused another. All else is its own, and only its own site
+  and penalty count.
+- A penalty or second chance given to a kept link stays with it after an undo. A duplicate's can't be
+  set, lifted or granted (409, `merged`).
+- A duplicate shows its own numbers. It's on no page, takes none of its site's places, and isn't
+  counted among the links that others passed. `merged` comes before any other cause of its absence.
+- A merge gets 404 for an unknown link, and then 400 for a link into itself. Repeating one that's in
+  force changes nothing, even its reason. Otherwise 409 is for `merged`, `has_duplicates` and
+  `too_many_duplicates` (a kept link may have 50), in that order.
+- Undoing a link that isn't a duplicate changes nothing, even if it's a kept link.
 
 **Pages**
 - A repeat submission adds a vote, and doesn't renew the link's age.
