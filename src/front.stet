@@ -230,7 +230,8 @@ fn placing_of(ledger: Ledger, id: Str, at: Moment, hidden: Set<Text>) -> Placing
   Placing {
     left_out: absence,
     link,
-    reasons: reasons.for_score(link) + [reasons.for_absence(absence, candidate, hidden)],
+    reasons: reasons.for_score(link)
+      + [reasons.for_absence(absence, link, candidate.hidden_as(hidden))],
   }
 }
 
@@ -241,6 +242,7 @@ spec fn is_from_any(link: LinkView, sites: Set<Text>) -> Bool {
 
 spec fn is_true_of(absence: Absence, link: LinkView, entries: [Entry], hidden: Set<Text>) -> Bool {
   match absence {
+    :merged => link.merged_into is not none
     :buried => link.penalty?.percent == 100
     :hidden_site => is_from_any(link, hidden)
     :site_limit =>

@@ -4,7 +4,7 @@
 // The ledger has its own clock, which follows the machine's but never goes back. Each change to a
 // link moves that clock on, and adds the link's new standing to the history at the new time. So
 // the history up to any time that the clock has reached is final.
-part ledger_past
+part ledger_groups, ledger_past
 
 import error
 import server/saved_state { Tx }
@@ -12,7 +12,7 @@ import server/store
 import ./access
 import ./address { Address }
 import ./ranking { Candidate }
-import ./score { Penalty, SecondChance, Standing }
+import ./score { Group, Merge, Penalty, SecondChance, Standing }
 
 // A link is as its first submission made it.
 pub data Link { address: Address, title: Text, submitted_by: Text, submitted_at: Moment }
@@ -102,10 +102,12 @@ pub fn Ledger.candidate(self, id: Str, at: Moment) -> Candidate? {
     score: standing.score(at),
     aged_from: standing.aged_from,
     is_buried: standing.is_buried(),
+    merged_into: standing.merged_into?.id,
   }
 }
 
-// Of the links there were at `at`, returns the newest whose age started before `before`.
+// Of the links there were at `at`, returns the newest whose age started before `before`. It leaves
+// out duplicates.
 pub fn Ledger.newest_candidate(self, at: Moment, before: Moment?) -> Candidate? {
   claim if result is some(link) { @had(link, at) and is_before(link.aged_from, before) }
   claim if @is_valid() {
@@ -132,7 +134,7 @@ pub fn Ledger.newest_candidate(self, at: Moment, before: Moment?) -> Candidate? 
     link = @candidate(id, at) else panic("the link had started by then")
 
     // A link that has had a second chance has two starts, and only the later one counts.
-    if link.aged_from == started { return link }
+    if link.aged_from == started and not link.is_duplicate() { return link }
     end = started
   }
 }
@@ -174,6 +176,11 @@ fn Ledger.next_time(self, tx: Tx) -> Moment {
 
 fn Ledger.record(edit self, tx: Tx, id: Str, standing: Standing) {
   @now = @next_time(tx)
+  @record_too(id, standing)
+}
+
+// All the links that one change touches are recorded at one time, so no page shows half of it.
+fn Ledger.record_too(edit self, id: Str, standing: Standing) {
   @history.insert((id, @now), Standing { ..standing, votes: @votes.count_under(id) })
 }
 
@@ -253,11 +260,13 @@ pub fn Ledger.withdraw_vote(edit self, tx: Tx, id: Str) {
 // Replaces the link's penalty, or lifts it.
 pub fn Ledger.set_penalty(edit self, tx: Tx, id: Str, penalty: Penalty?) {
   standing = @standing(id)
+  refuse_duplicate(standing)
   if standing.penalty != penalty { @record(tx, id, Standing { ..standing, penalty }) }
 }
 
 pub fn Ledger.grant_second_chance(edit self, tx: Tx, id: Str, moderator_name: Str) {
   standing = @standing(id)
+  refuse_duplicate(standing)
   if standing.second_chance is not none {
     fail error.conflict("the link has had its second chance", code: "already_granted")
   }

@@ -8,7 +8,7 @@ import ./accounts
 import ./address
 import ./ledger { Ledger, Link, Submission }
 import ./ranking { Candidate }
-import ./score { Penalty, SecondChance, Standing }
+import ./score { Merge, Penalty, SecondChance, Standing }
 import ./state { database }
 import ./words { Line }
 
@@ -36,6 +36,8 @@ pub data LinkView is Json {
   penalty: Penalty?,
   second_chance: SecondChance?,
   score: Int,
+  merged_into: Merge?,
+  duplicates: List<Text>?,
 }
 
 // The view has the link's own address and title, and the votes, moderation and score of that time.
@@ -93,6 +95,8 @@ pub fn view_at(ledger: Ledger, id: Str, at: Moment) -> LinkView {
     penalty: standing.penalty,
     second_chance: standing.second_chance,
     score: standing.score(at),
+    merged_into: standing.merged_into,
+    duplicates: standing.group?.duplicates,
   }
 }
 

@@ -16,12 +16,18 @@ fn set_up_member(name: Str) -> Customer {
   overlooked = add_link(member, "https://{name}.example/knots")
   _ = admin.post("/links/{overlooked}/second-chance", "")
   _ = scene.penalize(admin, id, 50)
+  duplicate = add_link(member, "https://{name}.example/box-kites")
+  _ = scene.merge(admin, duplicate, overlooked)
+  _ = scene.undo_merge(admin, duplicate)
+  _ = scene.merge(admin, duplicate, id)
   _ = admin.put("/moderators/{name}", "")
   _ = admin.delete("/moderators/{name}")
   Customer {
     people: [member],
     staff: [admin],
-    staff_only: ["/moderators/*", "/links/:id/penalty", "/links/:id/second-chance"],
+    staff_only: [
+      "/moderators/*", "/links/:id/penalty", "/links/:id/second-chance", "/links/:id/merge",
+    ],
     leavers: [(spare, spare.new_request("POST", "/logout", ""))],
   }
 }

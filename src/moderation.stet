@@ -17,6 +17,8 @@ pub fn add_routes(edit router: http.Router<Text>) {
   router.write("PUT /links/:id/penalty", penalize)
   router.write("DELETE /links/:id/penalty", lift_penalty)
   router.write("POST /links/:id/second-chance", grant_second_chance)
+  router.write("PUT /links/:id/merge", merge)
+  router.write("DELETE /links/:id/merge", undo_merge)
 }
 
 fn appoint(caller: Staff<Text>, request: Request, name: Str) -> Response {
@@ -58,6 +60,22 @@ fn lift_penalty(caller: Staff<Text>, request: Request, id: Str) -> Response {
 fn grant_second_chance(caller: Staff<Text>, request: Request, id: Str) -> Response {
   database.write(request, caller, (state, tx) => {
     state.ledger.grant_second_chance(tx, id, accounts.own_name(tx))
+    http.json_of(200, links.view_of(state.ledger, id))
+  })
+}
+
+data SentMerge is Json { into: Text, reason: Line }
+
+fn merge(caller: Staff<Text>, request: Request, id: Str, sent: SentMerge) -> Response {
+  database.write(request, caller, (state, tx) => {
+    state.ledger.merge(tx, id, sent.into, sent.reason, accounts.own_name(tx))
+    http.json_of(200, links.view_of(state.ledger, sent.into))
+  })
+}
+
+fn undo_merge(caller: Staff<Text>, request: Request, id: Str) -> Response {
+  database.write(request, caller, (state, tx) => {
+    state.ledger.undo_merge(tx, id)
     http.json_of(200, links.view_of(state.ledger, id))
   })
 }

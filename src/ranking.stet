@@ -11,7 +11,10 @@ pub data Candidate {
   score: Size,
   aged_from: Moment,
   is_buried: Bool = false,
+  merged_into: Text? = none,
 }
+
+pub fn Candidate.is_duplicate(self) -> Bool { @merged_into is not none }
 
 // Which of a reader's hidden sites hides this link, if any.
 pub fn Candidate.hidden_as(self, hidden: Set<Text>) -> Str? {
@@ -25,10 +28,11 @@ pub fn Candidate.is_hidden(self, hidden: Set<Text>) -> Bool { @hidden_as(hidden)
 // limit on a site.
 pub data Entry { link: Candidate, hidden_above: Int, crowded_above: Int }
 
-pub type Absence = buried | hidden_site | site_limit | page_full
+pub type Absence = merged | buried | hidden_site | site_limit | page_full
 
 // Why a link can't be added below `entries`, or none if it can.
 pub fn absence(entries: [Entry], hidden: Set<Text>, link: Candidate) -> Absence? {
+  if link.is_duplicate() { return :merged }
   if link.is_buried { return :buried }
   if link.is_hidden(hidden) { return :hidden_site }
   if entries.count(entry => entry.link.site == link.site) >= site_limit { return :site_limit }

@@ -1,6 +1,6 @@
 // Says in words why a link is where it is.
 import ./links { LinkView }
-import ./ranking { Absence, Candidate, Entry, page_size, site_limit }
+import ./ranking { Absence, Entry, page_size, site_limit }
 
 pub fn for_score(link: LinkView) -> List<Text> {
   age = age_in_words(link.age_minutes)
@@ -53,10 +53,14 @@ pub fn for_position(entries: [Entry], index: Int) -> List<Text> {
   reasons
 }
 
-pub fn for_absence(absence: Absence, link: Candidate, hidden: Set<Text>) -> Text {
+pub fn for_absence(absence: Absence, link: LinkView, hidden_as: Str?) -> Text {
   match absence {
+    :merged => {
+      merge = link.merged_into else panic("the link is a duplicate")
+      "{merge.by} merged it into link {merge.id}: {merge.reason}"
+    }
     :buried => "A penalty of 100% keeps it off the page."
-    :hidden_site => "You hide {link.hidden_as(hidden) else panic("the link is hidden")}."
+    :hidden_site => "You hide {hidden_as else panic("the link is hidden")}."
     :site_limit => "The {site_limit} places for {link.site} went to links that rank above it."
     :page_full => "The {page_size} places on the page went to links that rank above it."
   }

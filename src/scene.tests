@@ -34,3 +34,9 @@ pub fn penalize(moderator: TestClient, id: Str, percent: Int) -> Reply {
   body = json.object().put("percent", percent).put("reason", "Off topic").finish()
   moderator.put("/links/{id}/penalty", body)
 }
+
+pub fn merge(moderator: TestClient, id: Str, into: Str, reason: Str = "Same video") -> Reply {
+  moderator.put("/links/{id}/merge", json.object().put("into", into).put("reason", reason).finish())
+}
+
+pub fn undo_merge(moderator: TestClient, id: Str) -> Reply { moderator.delete("/links/{id}/merge") }

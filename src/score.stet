@@ -16,13 +16,23 @@ pub data Penalty is Json { percent: PenaltyPercent, reason: Text, by: Text }
 // A second chance starts a link's age again. `by` is the moderator's name.
 pub data SecondChance is Json { at: Moment, by: Text }
 
+// Makes a link a duplicate of the kept link `id`. `by` is the moderator's name.
+pub data Merge is Json { id: Text, by: Text, reason: Text, at: Moment }
+
+// What a kept link has from its duplicates, which are in the order that they were submitted.
+pub data Group { duplicates: List<Text> }
+
 // All that can change about a link.
 pub data Standing {
   votes: Votes,
   aged_from: Moment,
   penalty: Penalty? = none,
   second_chance: SecondChance? = none,
+  merged_into: Merge? = none,
+  group: Group? = none,  // Only a kept link has one.
 }
+
+pub fn Standing.duplicates(self) -> List<Text> { @group?.duplicates else [] }
 
 // A buried link stays off the front page, even when there's room for one that scores nothing.
 pub fn Standing.is_buried(self) -> Bool { @penalty?.percent == 100 }

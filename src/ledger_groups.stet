@@ -1,0 +1,59 @@
+// Merging links into groups, and undoing that. Every link of a group keeps its own votes, age and
+// moderation, so an undo has nothing to restore.
+part of ledger
+
+const max_duplicates = 50
+
+fn refuse_duplicate(standing: Standing) {
+  if standing.merged_into is not none {
+    fail error.conflict("the link is a duplicate of another", code: "merged")
+  }
+}
+
+// Makes link `id` a duplicate of link `into`. Does nothing if it already is.
+pub fn Ledger.merge(edit self, tx: Tx, id: Str, into: Str, reason: Str, moderator_name: Str) {
+  (standing, kept) = (@standing(id), @standing(into))
+  if id == into {
+    fail error.with_field(error.bad_request("must be another link"), "into")
+  }
+
+  if standing.merged_into?.id == into { return }
+
+  refuse_duplicate(standing)
+  refuse_duplicate(kept)
+  if standing.group is not none {
+    fail error.conflict("the link has duplicates of its own", code: "has_duplicates")
+  }
+
+  var duplicates = kept.duplicates()
+  if duplicates.size >= max_duplicates {
+    fail error.conflict("a link can have at most 50 duplicates", code: "too_many_duplicates")
+  }
+
+  duplicates.push(id)
+  duplicates.sort_by(other => @link(other)?.submitted_at else panic("a link is never removed"))
+  group = @group_of(duplicates)
+  merged_into = Merge { id: into, by: moderator_name, reason, at: @next_time(tx) }
+  @record(tx, id, Standing { ..standing, merged_into })
+  @record_too(into, Standing { ..kept, group })
+}
+
+// Does nothing if the link isn't a duplicate.
+pub fn Ledger.undo_merge(edit self, tx: Tx, id: Str) {
+  standing = @standing(id)
+  merge = standing.merged_into else return
+  kept = @standing_in_group(merge.id)
+  group = @group_of(kept.duplicates().filter(other => other != id))
+  @record(tx, id, Standing { ..standing, merged_into: none })
+  @record_too(merge.id, Standing { ..kept, group })
+}
+
+// For an id that was saved in another link's standing.
+fn Ledger.standing_in_group(self, id: Str) -> Standing {
+  @standing_at(id, @now) else panic("a group's links are never removed")
+}
+
+fn Ledger.group_of(self, duplicates: [Text]) -> Group? {
+  if duplicates.is_empty() { return none }
+  Group { duplicates }
+}

@@ -1,0 +1,107 @@
+// Merges links and undoes that, through the routes.
+import json
+import server/scenarios { Reply, anonymous }
+import ./scene { add_link, ids_on, log_in, merge, penalize, sign_up, undo_merge, with_server }
+
+with scenarios
+
+fn texts_at(reply: Reply, path: Str) -> List<Text> { json.decode<List<Text>>(reply.json_at(path)) }
+
+fn conflict_in(reply: Reply) -> Text {
+  expect reply.status() == 409
+  reply.text_at("error")
+}
+
+fn shown(id: Str) -> Reply { anonymous().get("/links/{id}") }
+
+test "a duplicate leaves the page and says why, until the merge is undone" {
+  with_server(() => {
+    (admin, ann) = (log_in("admin"), sign_up("ann"))
+    (a, b) = (add_link(ann, "https://a.example"), add_link(ann, "https://b.example"))
+    _ = penalize(admin, b, each(10, 100))
+    _ = ann.put("/hidden-sites/b.example", "")
+    (links, page) = (ann.get("/links").body, anonymous().get("/front").json_at("entries"))
+    expect not links.contains("merged_into") and not links.contains("duplicates")
+
+    kept = merge(admin, b, a)
+    expect kept.text_at("id") == a and texts_at(kept, "duplicates") == [b]
+    expect not kept.contains("merged_into") and not shown(b).contains("duplicates")
+    for reader in [ann, anonymous()] {
+      expect ids_on(reader.get("/front")) == [a] and not reader.get("/front").contains("moved up")
+      why = reader.get("/front/{b}?at={shown(b).text_at("merged_into.at")}")
+      expect why.text_at("left_out") == "merged" and why.text_at("link.merged_into.by") == "admin"
+      expect texts_at(why, "reasons").last() == "admin merged it into link {a}: Same video"
+    }
+
+    expect ann.get("/links").text_at("links.0.merged_into.id") == a
+    expect undo_merge(admin, b).text_at("id") == b
+    expect ann.get("/links").body == links and anonymous().get("/front").json_at("entries") == page
+  })
+}
+
+test "only the kept link's site counts, for the three places and for hiding" {
+  with_server(() => {
+    (ann, bob) = (sign_up("ann"), sign_up("bob"))
+    four = List.filled_by(4, i => add_link(ann, "https://a.example/{i}"))
+    kept = add_link(ann, "https://b.example")
+    _ = merge(log_in("admin"), four[3], kept)
+    expect ids_on(anonymous().get("/front")) == [kept, four[2], four[1], four[0]]
+
+    _ = ann.put("/hidden-sites/a.example", "")
+    _ = bob.put("/hidden-sites/b.example", "")
+    expect ids_on(ann.get("/front")) == [kept]
+    expect ids_on(bob.get("/front")) == [four[2], four[1], four[0]]
+  })
+}
+
+test "a refused or repeated merge changes nothing, and nor does moderating a duplicate" {
+  with_server(() => {
+    (admin, ann) = (log_in("admin"), sign_up("ann"))
+    (a, b) = (add_link(ann, "https://a.example"), add_link(ann, "https://b.example"))
+    c = add_link(ann, "https://c.example")
+    _ = merge(admin, b, a)
+    links = ann.get("/links").body
+
+    for (id, into) in [(c, b), (b, c), (a, b)] {
+      expect conflict_in(merge(admin, id, into)) == "merged"
+    }
+
+    expect conflict_in(merge(admin, a, c)) == "has_duplicates"
+    for id in [a, b, c] { expect merge(admin, id, id).status() == 400 }
+    expect merge(admin, c, a, "").status() == 400
+    for unknown in ["unknown", "", "x".repeat(16_000)] {
+      expect merge(admin, c, unknown).status() == 404 and merge(admin, b, unknown).status() == 404
+    }
+
+    for into in [b, "unknown"] { expect merge(admin, "unknown", into).status() == 404 }
+    expect undo_merge(admin, "unknown").status() == 404
+    expect merge(ann, c, a).status() == 403 and undo_merge(ann, b).status() == 403
+    expect merge(anonymous(), c, a).status() == 401 and undo_merge(anonymous(), b).status() == 401
+
+    expect merge(admin, b, a, "A new reason").text_at("id") == a
+    expect shown(b).text_at("merged_into.reason") == "Same video"
+    for id in [a, c] { expect undo_merge(admin, id).body == shown(id).body }
+
+    expect conflict_in(penalize(admin, b, 50)) == "merged"
+    expect conflict_in(admin.delete("/links/{b}/penalty")) == "merged"
+    expect conflict_in(admin.post("/links/{b}/second-chance", "")) == "merged"
+    expect ann.get("/links").body == links
+  })
+}
+
+test "a link has at most 50 duplicates, listed in the order that they were submitted" {
+  with_server(() => {
+    (admin, ann) = (log_in("admin"), sign_up("ann"))
+    (a, c) = (add_link(ann, "https://a.example"), add_link(ann, "https://c.example"))
+    copies = List.filled_by(50, i => add_link(ann, "https://b.example/{i}"))
+    for i in 0..50 { expect merge(admin, copies[i * 7 % 50], a).status() == 200 }
+    expect conflict_in(merge(admin, c, a)) == "too_many_duplicates"
+    expect texts_at(merge(admin, copies[0], a), "duplicates") == copies
+
+    d = add_link(ann, "https://d.example")
+    _ = merge(admin, d, c)
+    expect conflict_in(merge(admin, c, a)) == "has_duplicates"
+    for id in [d, copies[0]] { _ = undo_merge(admin, id) }
+    expect texts_at(merge(admin, c, a), "duplicates") == [c] + copies[1..]
+  })
+}
