@@ -12,7 +12,7 @@ import server/store
 import ./access
 import ./address { Address }
 import ./ranking { Candidate }
-import ./score { Group, Merge, Penalty, SecondChance, Standing }
+import ./score { Group, Merge, Penalty, SecondChance, Standing, Votes }
 
 // A link is as its first submission made it.
 pub data Link { address: Address, title: Text, submitted_by: Text, submitted_at: Moment }
@@ -92,7 +92,7 @@ fn Ledger.standing(self, id: Str) -> Standing { error.found(@standing_at(id, @no
 pub fn Ledger.candidate(self, id: Str, at: Moment) -> Candidate? {
   claim every link: Candidate { (result == some(link)) == (link.id == id and @had(link, at)) }
 
-  standing = try @standing_at(id, at)
+  standing = (try @standing_at(id, at)).pooled()
   (site, other_site) = @links.read(id, link => (link.address.site, link.other_site()))
     else panic("a link is never removed")
   Candidate {
@@ -243,18 +243,32 @@ pub fn Ledger.vote(edit self, tx: Tx, id: Str) {
   standing = @standing(id)
   if @votes.has((id, tx.user_id)) { return }
   @votes.insert((id, tx.user_id), Vote {})
+  merge = standing.merged_into else return @record(tx, id, @recounted(id, standing))
+  kept = @recounted(merge.id, @standing_in_group(merge.id))
   @record(tx, id, standing)
+  @record_too(merge.id, kept)
 }
 
-// Does nothing if the member has no vote on this link.
+// Removes the member's votes from every link of this one's group. Does nothing if they have none.
 pub fn Ledger.withdraw_vote(edit self, tx: Tx, id: Str) {
   claim fails == ((old self).standing_at(id, old @now) is none)
   claim if succeeds { @votes.row((id, tx.user_id)) is none }
 
-  standing = @standing(id)
-  if not @votes.has((id, tx.user_id)) { return }
-  @votes.remove((id, tx.user_id))
-  @record(tx, id, standing)
+  kept_id = @kept_id(id)
+  kept = @standing_in_group(kept_id)
+  duplicates = kept.duplicates()
+    .filter(duplicate => @votes.has((duplicate, tx.user_id)))
+    .map(duplicate => (duplicate, @standing_in_group(duplicate)))
+  if duplicates.is_empty() and not @votes.has((kept_id, tx.user_id)) { return }
+
+  @now = @next_time(tx)
+  for (duplicate, standing) in duplicates {
+    @votes.remove((duplicate, tx.user_id))
+    @record_too(duplicate, standing)
+  }
+
+  @votes.remove((kept_id, tx.user_id))
+  @record_too(kept_id, @recounted(kept_id, kept))
 }
 
 // Replaces the link's penalty, or lifts it.
@@ -313,7 +327,7 @@ pub fn Ledger.check_rules(self, before: Ledger, edit tx: Tx) {
   only_moderators = access.is_moderator(tx)
     or history.all_changes(before.history, ((id, at), _, row) => {
       earlier = before.standing_at(id, before.now) else Standing { votes: 0, aged_from: at }
-      row is some(standing) and standing == Standing { ..earlier, votes: standing.votes }
+      row is some(standing) and without_votes(standing) == without_votes(earlier)
     })
 
   kept_only_moderators =
@@ -335,6 +349,10 @@ pub fn Ledger.check_rules(self, before: Ledger, edit tx: Tx) {
     proved require @continues(before)
     proved require if before.is_valid() { @is_valid() }
   }
+}
+
+fn without_votes(standing: Standing) -> Standing {
+  Standing { ..standing, votes: 0, group: standing.group.map(group => Group { ..group, votes: 0 }) }
 }
 
 fn keeps_its_age(earlier: Standing, standing: Standing, at: Moment) -> Bool {

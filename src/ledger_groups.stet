@@ -32,7 +32,7 @@ pub fn Ledger.merge(edit self, tx: Tx, id: Str, into: Str, reason: Str, moderato
 
   duplicates.push(id)
   duplicates.sort_by(other => @link(other)?.submitted_at else panic("a link is never removed"))
-  group = @group_of(duplicates)
+  group = @group_of(into, duplicates)
   merged_into = Merge { id: into, by: moderator_name, reason, at: @next_time(tx) }
   @record(tx, id, Standing { ..standing, merged_into })
   @record_too(into, Standing { ..kept, group })
@@ -43,17 +43,36 @@ pub fn Ledger.undo_merge(edit self, tx: Tx, id: Str) {
   standing = @standing(id)
   merge = standing.merged_into else return
   kept = @standing_in_group(merge.id)
-  group = @group_of(kept.duplicates().filter(other => other != id))
+  group = @group_of(merge.id, kept.duplicates().filter(other => other != id))
   @record(tx, id, Standing { ..standing, merged_into: none })
   @record_too(merge.id, Standing { ..kept, group })
 }
+
+// The link that stands for this one, which is itself unless it's a duplicate.
+pub fn Ledger.kept_id(self, id: Str) -> Text { @standing(id).merged_into?.id else id }
 
 // For an id that was saved in another link's standing.
 fn Ledger.standing_in_group(self, id: Str) -> Standing {
   @standing_at(id, @now) else panic("a group's links are never removed")
 }
 
-fn Ledger.group_of(self, duplicates: [Text]) -> Group? {
+fn Ledger.group_of(self, kept_id: Str, duplicates: [Text]) -> Group? {
   if duplicates.is_empty() { return none }
-  Group { duplicates }
+  Group { duplicates, votes: @count_voters(kept_id, duplicates) }
+}
+
+// Brings the votes of a kept link's group up to date.
+fn Ledger.recounted(self, id: Str, take standing: Standing) -> Standing {
+  group = standing.group else return standing
+  Standing { ..standing, group: Group { ..group, votes: @count_voters(id, group.duplicates) } }
+}
+
+fn Ledger.count_voters(self, kept_id: Str, duplicates: [Text]) -> Votes {
+  var voters = Set.of(@voters_for(kept_id))
+  for id in duplicates { voters.extend(@voters_for(id)) }
+  voters.size
+}
+
+fn Ledger.voters_for(self, id: Str) -> List<Text> {
+  @votes.all().under(id).keys().map(((_, member)) => member)
 }

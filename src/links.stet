@@ -73,6 +73,8 @@ pub proof fn later_changes_leave_a_view_alone(
 
 pub fn view_of(ledger: Ledger, id: Str) -> LinkView { view_at(ledger, id, ledger.now) }
 
+fn kept_view_of(ledger: Ledger, id: Str) -> LinkView { view_of(ledger, ledger.kept_id(id)) }
+
 pub fn view_at(ledger: Ledger, id: Str, at: Moment) -> LinkView {
   proved require at <= ledger.now  // The answer for a later time could still change.
   claim if succeeds { result.id == id and result.is_as_of(ledger, at) }
@@ -81,7 +83,7 @@ pub fn view_at(ledger: Ledger, id: Str, at: Moment) -> LinkView {
   }
 
   Link { address, title, submitted_by, submitted_at } = error.found(ledger.link(id))
-  standing = error.found(ledger.standing_at(id, at))
+  standing = error.found(ledger.standing_at(id, at)).pooled()
   LinkView {
     id,
     url: address.url,
@@ -121,7 +123,7 @@ fn submit(caller: SignedIn<Text>, request: Request, sent: SentLink) -> Response 
     }
 
     id = state.ledger.submit(tx, new_id, submission)
-    http.json_of(if id == new_id { 201 } else { 200 }, view_of(state.ledger, id))
+    http.json_of(if id == new_id { 201 } else { 200 }, kept_view_of(state.ledger, id))
   })
 }
 
@@ -144,7 +146,7 @@ fn vote(caller: SignedIn<Text>, request: Request, id: Str) -> Response {
   rate.enforce(daily_quota, caller.id)
   database.write(request, caller, (state, tx) => {
     state.ledger.vote(tx, id)
-    http.json_of(200, view_of(state.ledger, id))
+    http.json_of(200, kept_view_of(state.ledger, id))
   })
 }
 
@@ -152,6 +154,6 @@ fn withdraw_vote(caller: SignedIn<Text>, request: Request, id: Str) -> Response 
   rate.enforce(daily_quota, caller.id)
   database.write(request, caller, (state, tx) => {
     state.ledger.withdraw_vote(tx, id)
-    http.json_of(200, view_of(state.ledger, id))
+    http.json_of(200, kept_view_of(state.ledger, id))
   })
 }

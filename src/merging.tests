@@ -1,7 +1,8 @@
 // Merges links and undoes that, through the routes.
 import json
-import server/scenarios { Reply, anonymous }
-import ./scene { add_link, ids_on, log_in, merge, penalize, sign_up, undo_merge, with_server }
+import tasks
+import server/scenarios { Reply, TestClient, anonymous, power_loss, start }
+import ./scene { add_link, ids_on, log_in, merge, penalize, sign_up, undo_merge, vote, with_server }
 
 with scenarios
 
@@ -103,5 +104,99 @@ test "a link has at most 50 duplicates, listed in the order that they were submi
     expect conflict_in(merge(admin, c, a)) == "has_duplicates"
     for id in [d, copies[0]] { _ = undo_merge(admin, id) }
     expect texts_at(merge(admin, c, a), "duplicates") == [c] + copies[1..]
+  })
+}
+
+// Ann and Bob vote for the first, and Bob and Cyd for the second.
+fn one_video_twice(ann: TestClient, bob: TestClient, cyd: TestClient) -> (Text, Text) {
+  (a, b) = (add_link(ann, "https://youtube.com/watch?v=abc"), add_link(bob, "https://youtu.be/abc"))
+  _ = vote(bob, a)
+  _ = vote(cyd, b)
+  (a, b)
+}
+
+fn has_votes(reply: Reply, id: Str, votes: Int) -> Bool {
+  reply.status() == 200 and reply.text_at("id") == id and reply.int_at("votes") == votes
+}
+
+test "a group pools its votes, each stays with its own link, and the past shows what was in force" {
+  with_server(() => {
+    (admin, ann, bob) = (log_in("admin"), sign_up("ann"), sign_up("bob"))
+    (a, b) = one_video_twice(ann, bob, sign_up("cyd"))
+    paths: List<Text> = ["/front", "/front/{a}", "/front/{b}"]
+    before_merge = paths.map(path => anonymous().get(path))
+
+    kept = merge(admin, b, a)
+    expect has_votes(kept, a, 3) and kept.int_at("score") == 30_000
+    expect texts_at(kept, "duplicates") == [b]
+    expect has_votes(shown(b), b, 2) and shown(b).text_at("merged_into.id") == a
+    after_merge = paths.map(path => anonymous().get(path))
+    expect ids_on(after_merge[0]) == [a] and after_merge[2].text_at("left_out") == "merged"
+    expect texts_at(after_merge[1], "reasons") == [
+      "It has 3 votes.",
+      "It was submitted 0 minutes ago, so each vote is worth 10000.",
+      "Its votes include those for 1 duplicate, and each member counts once.",
+      "Its score of 30000 is the best of the links that can be shown.",
+    ]
+
+    expect has_votes(scene.submit(sign_up("dee"), "https://youtu.be/abc?utm_source=x"), a, 4)
+    expect has_votes(vote(ann, b), a, 4)
+    expect has_votes(bob.delete("/links/{b}/vote"), a, 3)
+    before_undo = paths.map(path => anonymous().get(path))
+    expect has_votes(undo_merge(admin, b), b, 3) and has_votes(shown(a), a, 1)
+    page = anonymous().get("/front")
+    expect ids_on(page) == [b, a]
+    expect not page.contains("merged_into") and not page.contains("duplicate")
+
+    power_loss()
+    start([])
+    for (replies, votes) in [(before_merge, 2), (after_merge, 3), (before_undo, 3)] {
+      expect replies[1].int_at("link.votes") == votes
+      for i, reply in replies {
+        expect anonymous().get("{paths[i]}?at={reply.text_at("at")}").body == reply.body
+      }
+    }
+  })
+}
+
+test "a withdrawal through a link that I never voted for still removes my vote from its group" {
+  with_server(() => {
+    (admin, ann, cyd) = (log_in("admin"), sign_up("ann"), sign_up("cyd"))
+    (a, b) = one_video_twice(ann, sign_up("bob"), cyd)
+    c = add_link(admin, "https://youtube.com/embed/abc")
+    for id in [b, c] { _ = merge(admin, id, a) }
+    expect has_votes(cyd.delete("/links/{each(a, c)}/vote"), a, 3) and has_votes(shown(b), b, 1)
+    expect has_votes(ann.delete("/links/{b}/vote"), a, 2)
+    for id in [b, c] { expect has_votes(undo_merge(admin, id), id, 1) }
+    expect has_votes(shown(a), a, 1)
+  })
+}
+
+test "moderators who merge at the same time make neither a circle nor a chain" {
+  with_server(() => {
+    admin = log_in("admin")
+    ids = List.filled_by(3, i => add_link(admin, "https://site{i}.example"))
+    statuses = simulate(only: [], () => {
+      tasks.map_index(3, i => merge(admin, ids[i], ids[(i + 1) % 3]).status())
+    })
+
+    expect statuses.sorted() == [200, 409, 409] and ids_on(anonymous().get("/front")).size == 2
+  })
+}
+
+test "whatever fails while a merge races a vote and a withdrawal, each vote stays with its link" {
+  with_server(() => {
+    (admin, ann, bob) = (log_in("admin"), sign_up("ann"), sign_up("bob"))
+    (a, b) = one_video_twice(ann, bob, sign_up("cyd"))
+    _ = simulate(() => tasks.map_index(3, i => match i {
+      0 => merge(admin, b, a)
+      1 => vote(admin, b)
+      else => ann.delete("/links/{a}/vote")
+    }))
+
+    expect shown(a).contains("duplicates") == shown(b).contains("merged_into")
+    expect merge(admin, b, a).status() == 200 and vote(admin, b).status() == 200
+    expect has_votes(ann.delete("/links/{a}/vote"), a, 3)
+    expect has_votes(undo_merge(admin, b), b, 3) and has_votes(shown(a), a, 1)
   })
 }

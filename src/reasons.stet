@@ -15,6 +15,11 @@ pub fn for_score(link: LinkView) -> List<Text> {
     "{start}, so each vote is worth {link.freshness}.",
   ]
 
+  if link.duplicates is some(ids) {
+    merged = ids.size.with_noun("duplicate", "duplicates")
+    reasons.push("Its votes include those for {merged}, and each member counts once.")
+  }
+
   if link.penalty is some(penalty) {
     reasons.push("{penalty.by} took {penalty.percent}% off its score: {penalty.reason}")
   }

@@ -19,10 +19,13 @@ pub data SecondChance is Json { at: Moment, by: Text }
 // Makes a link a duplicate of the kept link `id`. `by` is the moderator's name.
 pub data Merge is Json { id: Text, by: Text, reason: Text, at: Moment }
 
-// What a kept link has from its duplicates, which are in the order that they were submitted.
-pub data Group { duplicates: List<Text> }
+// What a kept link has from its duplicates.
+pub data Group {
+  duplicates: List<Text>,  // in the order that they were submitted
+  votes: Votes,            // the members who vote for the kept link or any of those
+}
 
-// All that can change about a link.
+// All that can change about a link. Apart from `group`, it's all the link's own.
 pub data Standing {
   votes: Votes,
   aged_from: Moment,
@@ -33,6 +36,12 @@ pub data Standing {
 }
 
 pub fn Standing.duplicates(self) -> List<Text> { @group?.duplicates else [] }
+
+// The standing that a link is shown and ranked by. A kept link has its group's votes.
+pub fn Standing.pooled(take self) -> Standing {
+  group = @group else return self
+  Standing { ..self, votes: group.votes }
+}
 
 // A buried link stays off the front page, even when there's room for one that scores nothing.
 pub fn Standing.is_buried(self) -> Bool { @penalty?.percent == 100 }
