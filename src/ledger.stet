@@ -12,7 +12,7 @@ import server/store
 import ./access
 import ./address { Address }
 import ./ranking { Candidate }
-import ./score { Group, Merge, Penalty, SecondChance, Standing, Votes }
+import ./score { BorrowedAge, Group, Merge, Penalty, SecondChance, Standing, Votes }
 
 // A link is as its first submission made it.
 pub data Link { address: Address, title: Text, submitted_by: Text, submitted_at: Moment }
@@ -131,9 +131,12 @@ pub fn Ledger.newest_candidate(self, at: Moment, before: Moment?) -> Candidate? 
     }
 
     (id, started) = try @last_start(at, end)
-    link = @candidate(id, at) else panic("the link had started by then")
+    var link = @candidate(id, at) else panic("the link had started by then")
+    if link.merged_into is some(kept_id) {
+      link = @candidate(kept_id, at) else panic("a link is older than a merge into it")
+    }
 
-    // A link that has had a second chance has two starts, and only the later one counts.
+    // A group has several starts, and so has a link that has had a second chance. Only one counts.
     if link.aged_from == started and not link.is_duplicate() { return link }
     end = started
   }
@@ -281,13 +284,16 @@ pub fn Ledger.set_penalty(edit self, tx: Tx, id: Str, penalty: Penalty?) {
 pub fn Ledger.grant_second_chance(edit self, tx: Tx, id: Str, moderator_name: Str) {
   standing = @standing(id)
   refuse_duplicate(standing)
-  if standing.second_chance is not none {
+  if standing.pooled().second_chance is not none {
     fail error.conflict("the link has had its second chance", code: "already_granted")
   }
 
   at = @next_time(tx)
   second_chance = SecondChance { at, by: moderator_name }
-  @record(tx, id, Standing { ..standing, aged_from: at, second_chance })
+
+  // It's now the only link of its group that has had one, so it goes by its own age.
+  group = standing.group.map(group => Group { ..group, age: none })
+  @record(tx, id, Standing { ..standing, aged_from: at, second_chance, group })
 }
 
 pub fn Ledger.check_rules(self, before: Ledger, edit tx: Tx) {

@@ -58,7 +58,23 @@ fn Ledger.standing_in_group(self, id: Str) -> Standing {
 
 fn Ledger.group_of(self, kept_id: Str, duplicates: [Text]) -> Group? {
   if duplicates.is_empty() { return none }
-  Group { duplicates, votes: @count_voters(kept_id, duplicates) }
+  Group {
+    duplicates,
+    votes: @count_voters(kept_id, duplicates),
+    age: @borrowed_age(kept_id, duplicates),
+  }
+}
+
+// A group ages from its earliest second chance, or if it has had none, its earliest submission.
+fn Ledger.borrowed_age(self, kept_id: Str, duplicates: [Text]) -> BorrowedAge? {
+  duplicate = try duplicates.min_by(id => age_order(@standing_in_group(id)))
+  standing = @standing_in_group(duplicate)
+  if age_order(@standing_in_group(kept_id)) < age_order(standing) { return none }
+  BorrowedAge { duplicate, aged_from: standing.aged_from, second_chance: standing.second_chance }
+}
+
+fn age_order(standing: Standing) -> (Bool, Moment) {
+  (standing.second_chance is none, standing.aged_from)
 }
 
 // Brings the votes of a kept link's group up to date.

@@ -23,7 +23,7 @@ pub fn add_routes(edit router: http.Router<Text>) {
 // Every submission, vote and withdrawal can add to the history, which is kept for good.
 const daily_quota = rate.Rate { name: "submissions_and_votes", n: 1000, per: 24h }
 
-pub data LinkView is Json {
+pub data LinkView {
   id: Text,
   url: Text,
   site: Text,
@@ -38,7 +38,10 @@ pub data LinkView is Json {
   score: Int,
   merged_into: Merge?,
   duplicates: List<Text>?,
+  age_source: Text? = none,  // The duplicate that its age comes from. Only its reasons say so.
 }
+
+pub LinkView is Json { skip age_source }
 
 // The view has the link's own address and title, and the votes, moderation and score of that time.
 pub spec fn LinkView.is_as_of(self, ledger: Ledger, at: Moment) -> Bool {
@@ -99,6 +102,7 @@ pub fn view_at(ledger: Ledger, id: Str, at: Moment) -> LinkView {
     score: standing.score(at),
     merged_into: standing.merged_into,
     duplicates: standing.group?.duplicates,
+    age_source: standing.group?.age?.duplicate,
   }
 }
 

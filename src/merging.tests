@@ -1,7 +1,7 @@
 // Merges links and undoes that, through the routes.
 import json
 import tasks
-import server/scenarios { Reply, TestClient, anonymous, power_loss, start }
+import server/scenarios { Reply, TestClient, anonymous, day, power_loss, start, wait }
 import ./scene { add_link, ids_on, log_in, merge, penalize, sign_up, undo_merge, vote, with_server }
 
 with scenarios
@@ -198,5 +198,83 @@ test "whatever fails while a merge races a vote and a withdrawal, each vote stay
     expect merge(admin, b, a).status() == 200 and vote(admin, b).status() == 200
     expect has_votes(ann.delete("/links/{a}/vote"), a, 3)
     expect has_votes(undo_merge(admin, b), b, 3) and has_votes(shown(a), a, 1)
+  })
+}
+
+test "a group ages from its earliest submission, and a second chance is the kept link's alone" {
+  with_server(() => {
+    older = add_link(sign_up("ann"), "https://o.example")
+    for name in ["bob", "cyd"] { _ = vote(sign_up(name), older) }
+    wait(day + 5s)
+    (admin, sent) = (log_in("admin"), scene.submit(sign_up("dee"), "https://n.example", "Newer"))
+    newer = sent.text_at("id")
+
+    kept = merge(admin, older, newer)
+    expect has_votes(kept, newer, 4)
+    expect kept.int_at("age_minutes") == 1440 and kept.int_at("score") == 10_000
+    for field in ["url", "site", "title", "submitted_by", "submitted_at"] {
+      expect kept.text_at(field) == sent.text_at(field)
+    }
+
+    expect anonymous().get("/front").text_at("entries.0.reasons.1")
+      == "Its age comes from its duplicate {older}, which was submitted 24 hours ago, "
+        + "so each vote is worth 2500."
+
+    expect admin.post("/links/{newer}/second-chance", "").int_at("score") == 40_000
+    expect not anonymous().get("/front").contains("age comes from")
+    undone = undo_merge(admin, older)
+    expect undone.int_at("score") == 7500 and not undone.contains("second_chance")
+    expect shown(newer).int_at("score") == 10_000
+  })
+}
+
+test "a kept link has its duplicate's second chance, and not its penalty" {
+  with_server(() => {
+    p = add_link(sign_up("ann"), "https://p.example")
+    wait(day * 2)
+    admin = log_in("admin")
+    chance = admin.post("/links/{p}/second-chance", "").json_at("second_chance")
+    _ = penalize(admin, p, 100)
+    wait(day + 5s)
+    q = add_link(sign_up("bob"), "https://q.example")
+    _ = penalize(admin, q, 50)
+
+    kept = merge(admin, p, q)
+    expect has_votes(kept, q, 2) and kept.int_at("score") == 2500
+    expect kept.json_at("second_chance") == chance
+    page = anonymous().get("/front")
+    expect ids_on(page) == [q]
+      and page.text_at("entries.0.reasons.1")
+        == "Its age comes from its duplicate {p}, which admin gave a second chance 24 hours ago, "
+          + "so each vote is worth 2500."
+
+    expect conflict_in(admin.post("/links/{q}/second-chance", "")) == "already_granted"
+    expect conflict_in(admin.post("/links/{p}/second-chance", "")) == "merged"
+    expect conflict_in(admin.delete("/links/{p}/penalty")) == "merged"
+
+    _ = undo_merge(admin, p)
+    expect anonymous().get("/front/{p}").text_at("left_out") == "buried"
+    expect shown(q).int_at("score") == 5000
+  })
+}
+
+test "a tie goes by the group's age" {
+  with_server(() => {
+    admin = log_in("admin")
+    ids = List.filled_by(3, i => add_link(admin, "https://site{i}.example"))
+    _ = merge(admin, ids[0], ids[2])
+    expect ids_on(anonymous().get("/front")) == [ids[1], ids[2]]
+  })
+}
+
+test "a faded link gets on a full page by its duplicate's second chance" {
+  with_server(() => {
+    faded = add_link(sign_up("ann"), "https://faded.example")
+    wait(day * 200)
+    admin = log_in("admin")
+    ids = List.filled_by(32, i => add_link(admin, "https://site{i}.example"))
+    _ = admin.post("/links/{ids[0]}/second-chance", "")
+    _ = merge(admin, ids[0], faded)
+    expect ids_on(anonymous().get("/front"))[0] == faded
   })
 }

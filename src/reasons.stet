@@ -4,10 +4,12 @@ import ./ranking { Absence, Entry, page_size, site_limit }
 
 pub fn for_score(link: LinkView) -> List<Text> {
   age = age_in_words(link.age_minutes)
-  start = if link.second_chance is some(chance) {
-    "{chance.by} gave it a second chance {age} ago"
-  } else {
-    "It was submitted {age} ago"
+  start = match (link.age_source, link.second_chance) {
+    (none, none) => "It was submitted {age} ago"
+    (none, some(chance)) => "{chance.by} gave it a second chance {age} ago"
+    (some(id), none) => "Its age comes from its duplicate {id}, which was submitted {age} ago"
+    (some(id), some(chance)) =>
+      "Its age comes from its duplicate {id}, which {chance.by} gave a second chance {age} ago"
   }
 
   var reasons: List<Text> = [

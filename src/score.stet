@@ -19,10 +19,14 @@ pub data SecondChance is Json { at: Moment, by: Text }
 // Makes a link a duplicate of the kept link `id`. `by` is the moderator's name.
 pub data Merge is Json { id: Text, by: Text, reason: Text, at: Moment }
 
+// A duplicate's age, which its kept link goes by.
+pub data BorrowedAge { duplicate: Text, aged_from: Moment, second_chance: SecondChance? }
+
 // What a kept link has from its duplicates.
 pub data Group {
   duplicates: List<Text>,  // in the order that they were submitted
   votes: Votes,            // the members who vote for the kept link or any of those
+  age: BorrowedAge?,       // none if the kept link goes by its own
 }
 
 // All that can change about a link. Apart from `group`, it's all the link's own.
@@ -37,10 +41,16 @@ pub data Standing {
 
 pub fn Standing.duplicates(self) -> List<Text> { @group?.duplicates else [] }
 
-// The standing that a link is shown and ranked by. A kept link has its group's votes.
+// The standing that a link is shown and ranked by. A kept link has its group's votes and age.
 pub fn Standing.pooled(take self) -> Standing {
   group = @group else return self
-  Standing { ..self, votes: group.votes }
+  age = group.age else return Standing { ..self, votes: group.votes }
+  Standing {
+    ..self,
+    votes: group.votes,
+    aged_from: age.aged_from,
+    second_chance: age.second_chance,
+  }
 }
 
 // A buried link stays off the front page, even when there's room for one that scores nothing.
