@@ -350,6 +350,27 @@ pub fn Ledger.check_rules(self, before: Ledger, edit tx: Tx) {
     tx.keeps_rule("a link's age starts again only at its one second chance", one_second_chance)
   proved require kept_one_second_chance
 
+  votes_stay_put = votes.all_changes(before.votes, (_, _, _) => false)
+    or history.all_changes(before.history, ((id, _), _, standing) => {
+      standing?.merged_into == before.standing_at(id, before.now)?.merged_into
+    })
+
+  kept_votes_stay_put = tx.keeps_rule("neither a merge nor an undo changes a vote", votes_stay_put)
+  proved require kept_votes_stay_put
+
+  groups_agree = history.all_changes(before.history, ((id, at), _, row) => {
+    earlier = before.standing_at(id, before.now) else Standing { votes: 0, aged_from: at }
+    at == now and row is some(standing) and @agrees_with_its_group(id, earlier, standing)
+  })
+
+  tx.guard_rule("a kept link and its duplicates name each other", groups_agree)
+
+  groups_add_up = history.all_changes(before.history, ((id, _), _, row) => {
+    row is some(standing) and standing.group == @group_of(id, standing.duplicates())
+  })
+
+  tx.guard_rule("a kept link has its group's votes and age", groups_add_up)
+
   // The proofs about pages start from these two.
   if not tx.skips_proof {
     proved require @continues(before)

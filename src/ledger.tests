@@ -4,12 +4,18 @@ import ./address
 
 const start = Moment.from_seconds(1_800_000_000)
 
-// Returns the rule that Bo breaks by this edit, to a ledger in which Ann has submitted "kites".
+// Returns the rule that Bo breaks by this edit, to a ledger in which Ann has submitted "kites",
+// "knots" and its duplicate "bends".
 fn broken_by(make_edit: fn(edit Ledger, Tx) fails error.Error, role: Int = access.member) -> Text? {
   var before = Ledger {}
-  tidied = address.tidy("https://example.com/kites") else panic("it's a valid address")
-  submission = Submission { address: tidied, title: "Kites", member_name: "ann" }
-  _ = before.submit(saved_state.fake_tx("ann", start), "kites", submission)
+  earlier_tx = saved_state.fake_tx("ann", start - 1h)
+  for id in ["knots", "bends"] {
+    saved = tidied("https://example.com/{id}")
+    _ = before.submit(earlier_tx, id, Submission { address: saved, title: id, member_name: "ann" })
+  }
+
+  before.merge(earlier_tx, "bends", "knots", "Same page", "ann")
+  _ = submit_as(edit before, "ann", "kites", tidied("https://example.com/kites"))
 
   var after = copy before, tx = saved_state.fake_tx("bo", start + 1h, role)
   make_edit(edit after, tx)
@@ -79,6 +85,47 @@ test "a second chance can be granted, and never taken back or granted again" {
   later = start + 1h
   again = Standing { votes: 1, aged_from: later, second_chance: SecondChance { at: later, by: "" } }
   expect not keeps_its_age(granted, each(again, Standing { ..granted, second_chance: none }), later)
+}
+
+test "only a moderator can merge a link or undo that" {
+  expect breaks("moderator", (ledger, tx) => ledger.merge(tx, "kites", "knots", "Same page", "bo"))
+  expect breaks("moderator", (ledger, tx) => ledger.undo_merge(tx, "bends"))
+}
+
+fn moderator_breaks(words: Str, make_edit: fn(edit Ledger, Tx) fails error.Error) -> Bool {
+  broken_by(make_edit, access.moderator) is some(rule) and rule.contains(words)
+}
+
+test "neither a merge nor an undo can bring a vote with it" {
+  expect moderator_breaks("changes a vote", (ledger, tx) => {
+    ledger.votes.insert(("knots", "bo"), Vote {})
+    if each(true, false) {
+      ledger.merge(tx, "kites", "knots", "Same page", "bo")
+    } else {
+      ledger.undo_merge(tx, "bends")
+    }
+  })
+}
+
+test "a merge or an undo can't be made on one side only" {
+  expect moderator_breaks("name each other", (ledger, tx) => {
+    merged_into = ledger.standing("bends").merged_into
+    ledger.record(tx, "kites", Standing { ..ledger.standing("kites"), merged_into })
+    ledger.record_too("knots", ledger.standing("knots"))
+  })
+
+  id = each("knots", "bends")
+  expect moderator_breaks("name each other", (ledger, tx) => {
+    ledger.record(tx, id, Standing { ..ledger.standing(id), merged_into: none, group: none })
+  })
+}
+
+test "a kept link can't miss a vote for its duplicate" {
+  expect breaks("group's votes", (ledger, tx) => {
+    ledger.votes.insert(("bends", "bo"), Vote {})
+    ledger.record(tx, "bends", ledger.standing("bends"))
+    ledger.record_too("knots", ledger.standing("knots"))
+  })
 }
 
 fn submit_as(edit ledger: Ledger, member: Str, new_id: Str, saved: Address) -> Text {
