@@ -31,6 +31,7 @@ fn entries_at(ledger: Ledger, at: Moment, hidden: Set<Text>) -> List<Entry> {
     ledger.had(entry.link, at) and not entry.link.is_buried and not entry.link.is_hidden(hidden)
   }
 
+  claim every entry in result { not entry.link.is_duplicate() }
   claim every one in result { result.count(entry => entry.link.id == one.link.id) == 1 }
   claim every i in 1..result.size { ranking.ranks_no_lower(result[i - 1].link, result[i].link) }
 
@@ -54,6 +55,7 @@ fn entries_at(ledger: Ledger, at: Moment, hidden: Set<Text>) -> List<Entry> {
 
     invariant every entry in so_far.best {
       ledger.had(entry.link, at)
+        and not entry.link.is_duplicate()
         and not entry.link.is_buried
         and not entry.link.is_hidden(hidden)
         and not is_before(entry.link.aged_from, reached)
@@ -135,12 +137,14 @@ spec fn Placing.shows(self, ledger: Ledger, at: Moment, entries: [Entry], index:
     and @link.id == entries[index].link.id
     and @link.site == entries[index].link.site
     and @link.score == entries[index].link.score
+    and @link.merged_into is none
     and @link.is_as_of(ledger, at)
     and @reasons == reasons.for_score(@link) + reasons.for_position(entries, index)
 }
 
 fn placing_on_page(ledger: Ledger, at: Moment, entries: [Entry], index: Int) -> Placing {
   proved require at <= ledger.now, 0 <= index < entries.size, ledger.had(entries[index].link, at)
+  proved require not entries[index].link.is_duplicate()
   claim succeeds and result.shows(ledger, at, entries, index)
 
   link = links.view_at(ledger, entries[index].link.id, at)
@@ -205,6 +209,10 @@ fn placing_of(ledger: Ledger, id: Str, at: Moment, hidden: Set<Text>) -> Placing
   }
 
   claim if succeeds { (result.left_out is none) != (result.position is none) }
+  claim if succeeds {
+    (result.left_out is some(:merged)) == (result.link.merged_into is not none)
+  }
+
   claim if succeeds and ledger.is_valid() and result.left_out is some(absence) {
     is_true_of(absence, result.link, entries_at(ledger, at, hidden), hidden)
   }

@@ -109,10 +109,13 @@ pub fn Ledger.candidate(self, id: Str, at: Moment) -> Candidate? {
 // Of the links there were at `at`, returns the newest whose age started before `before`. It leaves
 // out duplicates.
 pub fn Ledger.newest_candidate(self, at: Moment, before: Moment?) -> Candidate? {
-  claim if result is some(link) { @had(link, at) and is_before(link.aged_from, before) }
+  claim if result is some(link) {
+    @had(link, at) and not link.is_duplicate() and is_before(link.aged_from, before)
+  }
+
   claim if @is_valid() {
     every link: Candidate {
-      if @had(link, at) and is_before(link.aged_from, before) {
+      if @had(link, at) and not link.is_duplicate() and is_before(link.aged_from, before) {
         result is some(newest) and (link == newest or link.aged_from < newest.aged_from)
       }
     }
@@ -126,7 +129,9 @@ pub fn Ledger.newest_candidate(self, at: Moment, before: Moment?) -> Candidate? 
 
     invariant if @is_valid() {
       every link: Candidate {
-        if @had(link, at) and is_before(link.aged_from, before) { is_before(link.aged_from, end) }
+        if @had(link, at) and not link.is_duplicate() and is_before(link.aged_from, before) {
+          is_before(link.aged_from, end)
+        }
       }
     }
 
@@ -256,22 +261,46 @@ pub fn Ledger.vote(edit self, tx: Tx, id: Str) {
 pub fn Ledger.withdraw_vote(edit self, tx: Tx, id: Str) {
   claim fails == ((old self).standing_at(id, old @now) is none)
   claim if succeeds { @votes.row((id, tx.user_id)) is none }
+  claim if succeeds {
+    top = (old self).kept_id(id)
+    @votes.row((top, tx.user_id)) is none
+      and every other in (old self).standing_in_group(top).duplicates() {
+        @votes.row((other, tx.user_id)) is none
+      }
+  }
+
+  claim @only_withdrew(old self, tx.user_id)
 
   kept_id = @kept_id(id)
   kept = @standing_in_group(kept_id)
+  if id != kept_id and not kept.duplicates().has(id) { panic("a kept link lists its duplicates") }
   duplicates = kept.duplicates()
     .filter(duplicate => @votes.has((duplicate, tx.user_id)))
     .map(duplicate => (duplicate, @standing_in_group(duplicate)))
   if duplicates.is_empty() and not @votes.has((kept_id, tx.user_id)) { return }
 
   @now = @next_time(tx)
-  for (duplicate, standing) in duplicates {
-    @votes.remove((duplicate, tx.user_id))
-    @record_too(duplicate, standing)
+  prove every pair in duplicates { (old self).stood(pair.0, old @now, pair.1) }
+  for done, (duplicate, standing) in duplicates {
+    invariant @now > old @now and @only_withdrew(old self, tx.user_id)
+    invariant every i in 0..done { @votes.row((duplicates[i].0, tx.user_id)) is none }
+
+    spec so_far = self
+    @remove_vote(duplicate, tx.user_id, standing)
+    proof one_more_withdrawal(old self, so_far, self, duplicate, tx.user_id, standing)
   }
 
-  @votes.remove((kept_id, tx.user_id))
-  @record_too(kept_id, @recounted(kept_id, kept))
+  // The kept link comes last, since its group's votes are counted again as it's recorded.
+  spec all_but_kept = self
+  @remove_vote(kept_id, tx.user_id, kept)
+  proof one_more_withdrawal(old self, all_but_kept, self, kept_id, tx.user_id, kept)
+}
+
+fn Ledger.remove_vote(edit self, id: Str, member: Str, standing: Standing) {
+  claim @lost_one_vote(old self, id, member, standing)
+
+  @votes.remove((id, member))
+  @record_too(id, @recounted(id, standing))
 }
 
 // Replaces the link's penalty, or lifts it.
@@ -284,7 +313,7 @@ pub fn Ledger.set_penalty(edit self, tx: Tx, id: Str, penalty: Penalty?) {
 pub fn Ledger.grant_second_chance(edit self, tx: Tx, id: Str, moderator_name: Str) {
   standing = @standing(id)
   refuse_duplicate(standing)
-  if standing.pooled().second_chance is not none {
+  if standing.second_chance is not none or standing.group?.age?.second_chance is not none {
     fail error.conflict("the link has had its second chance", code: "already_granted")
   }
 
@@ -374,6 +403,9 @@ pub fn Ledger.check_rules(self, before: Ledger, edit tx: Tx) {
   // The proofs about pages start from these two.
   if not tx.skips_proof {
     proved require @continues(before)
+    prove if before.is_valid() { @has_valid_starts() }
+    prove if before.is_valid() { @keeps_ages_lent(before) }
+    proof groups_stay_valid(before, self)
     proved require if before.is_valid() { @is_valid() }
   }
 }

@@ -32,10 +32,9 @@ pub fn Ledger.merge(edit self, tx: Tx, id: Str, into: Str, reason: Str, moderato
 
   duplicates.push(id)
   duplicates.sort_by(other => @link(other)?.submitted_at else panic("a link is never removed"))
-  group = @group_of(into, duplicates)
   merged_into = Merge { id: into, by: moderator_name, reason, at: @next_time(tx) }
   @record(tx, id, Standing { ..standing, merged_into })
-  @record_too(into, Standing { ..kept, group })
+  @record_too(into, Standing { ..kept, group: @group_of(into, duplicates) })
 }
 
 // Does nothing if the link isn't a duplicate.
@@ -43,8 +42,8 @@ pub fn Ledger.undo_merge(edit self, tx: Tx, id: Str) {
   standing = @standing(id)
   merge = standing.merged_into else return
   kept = @standing_in_group(merge.id)
-  group = @group_of(merge.id, kept.duplicates().filter(other => other != id))
   @record(tx, id, Standing { ..standing, merged_into: none })
+  group = @group_of(merge.id, kept.duplicates().filter(other => other != id))
   @record_too(merge.id, Standing { ..kept, group })
 }
 
@@ -67,9 +66,14 @@ fn Ledger.group_of(self, kept_id: Str, duplicates: [Text]) -> Group? {
 
 // A group ages from its earliest second chance, or if it has had none, its earliest submission.
 fn Ledger.borrowed_age(self, kept_id: Str, duplicates: [Text]) -> BorrowedAge? {
+  claim if result is some(age) {
+    duplicates.has(age.duplicate) and age.duplicate != kept_id and @lends(age, kept_id, @now)
+  }
+
   duplicate = try duplicates.min_by(id => age_order(@standing_in_group(id)))
   standing = @standing_in_group(duplicate)
-  if age_order(@standing_in_group(kept_id)) < age_order(standing) { return none }
+  if standing.merged_into?.id != kept_id { panic("a duplicate names its kept link") }
+  if age_order(@standing_in_group(kept_id)) <= age_order(standing) { return none }
   BorrowedAge { duplicate, aged_from: standing.aged_from, second_chance: standing.second_chance }
 }
 

@@ -53,12 +53,15 @@ pub spec fn LinkView.is_as_of(self, ledger: Ledger, at: Moment) -> Bool {
     and @submitted_at == link.submitted_at
     and any standing: Standing {
       ledger.stood(@id, at, standing)
-        and @votes == standing.votes
-        and @age_minutes == standing.minutes_old(at)
-        and @freshness == score.freshness_by_formula(standing.minutes_old(at))
+        and @votes == standing.pooled().votes
+        and @age_minutes == standing.pooled().minutes_old(at)
+        and @freshness == score.freshness_by_formula(standing.pooled().minutes_old(at))
         and @penalty == standing.penalty
-        and @second_chance == standing.second_chance
-        and @score == standing.score_by_formula(at)
+        and @second_chance == standing.pooled().second_chance
+        and @score == standing.pooled().score_by_formula(at)
+        and @merged_into == standing.merged_into
+        and @duplicates == standing.group?.duplicates
+        and @age_source == standing.group?.age?.duplicate
     }
 }
 

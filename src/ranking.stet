@@ -53,7 +53,10 @@ pub spec fn is_placed_or_beaten(link: Candidate, entries: [Entry]) -> Bool {
 }
 
 pub spec fn is_treated_fairly(link: Candidate, entries: [Entry], hidden: Set<Text>) -> Bool {
-  link.is_buried or link.is_hidden(hidden) or is_placed_or_beaten(link, entries)
+  link.is_duplicate()
+    or link.is_buried
+    or link.is_hidden(hidden)
+    or is_placed_or_beaten(link, entries)
 }
 
 fn outranks(a: Candidate, b: Candidate) -> Bool { (a.score, a.aged_from) > (b.score, b.aged_from) }
