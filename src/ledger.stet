@@ -12,7 +12,7 @@ import server/store
 import ./access
 import ./address { Address }
 import ./ranking { Candidate }
-import ./score { BorrowedAge, Group, Merge, Penalty, SecondChance, Standing, Votes }
+import ./score { BorrowedAge, Group, Merge, Penalty, SecondChance, Standing }
 
 // A link is as its first submission made it.
 pub data Link { address: Address, title: Text, submitted_by: Text, submitted_at: Moment }

@@ -10,8 +10,29 @@ fn refuse_duplicate(standing: Standing) {
   }
 }
 
+// Every link that was recorded again kept its own age, penalty and second chance.
+pub spec fn Ledger.only_regrouped(self, before: Ledger) -> Bool {
+  every id: Text {
+    every time: Moment {
+      @history.row((id, time)) == before.history.row((id, time))
+        or (@history.row((id, time)) is some(standing) and any earlier: Standing {
+          before.stood(id, before.now, earlier)
+            and standing.aged_from == earlier.aged_from
+            and standing.penalty == earlier.penalty
+            and standing.second_chance == earlier.second_chance
+        })
+    }
+  }
+}
+
 // Makes link `id` a duplicate of link `into`. Does nothing if it already is.
 pub fn Ledger.merge(edit self, tx: Tx, id: Str, into: Str, reason: Str, moderator_name: Str) {
+  claim identical(@votes, old @votes)
+  claim if fails { identical(self, old self) }
+  claim if succeeds { @is_merged_into(id, into) }
+  claim if (old self).is_merged_into(id, into) { identical(self, old self) }
+  claim @only_regrouped(old self)
+
   (standing, kept) = (@standing(id), @standing(into))
   if id == into {
     fail error.with_field(error.bad_request("must be another link"), "into")
@@ -39,6 +60,11 @@ pub fn Ledger.merge(edit self, tx: Tx, id: Str, into: Str, reason: Str, moderato
 
 // Does nothing if the link isn't a duplicate.
 pub fn Ledger.undo_merge(edit self, tx: Tx, id: Str) {
+  claim identical(@votes, old @votes)
+  claim fails == ((old self).standing_at(id, old @now) is none)
+  claim @standing_at(id, @now)?.merged_into is none
+  claim @only_regrouped(old self)
+
   standing = @standing(id)
   merge = standing.merged_into else return
   kept = @standing_in_group(merge.id)
@@ -59,7 +85,7 @@ fn Ledger.group_of(self, kept_id: Str, duplicates: [Text]) -> Group? {
   if duplicates.is_empty() { return none }
   Group {
     duplicates,
-    votes: @count_voters(kept_id, duplicates),
+    votes: @group_voters(kept_id, duplicates).size,
     age: @borrowed_age(kept_id, duplicates),
   }
 }
@@ -70,11 +96,29 @@ fn Ledger.borrowed_age(self, kept_id: Str, duplicates: [Text]) -> BorrowedAge? {
     duplicates.has(age.duplicate) and age.duplicate != kept_id and @lends(age, kept_id, @now)
   }
 
+  claim if result is some(age) {
+    age.second_chance == @standing_in_group(age.duplicate).second_chance
+  }
+
+  claim {
+    chosen = @standing_in_group(result?.duplicate else kept_id)
+    sets_age_before(chosen, @standing_in_group(kept_id))
+      and every id in duplicates { sets_age_before(chosen, @standing_in_group(id)) }
+  }
+
   duplicate = try duplicates.min_by(id => age_order(@standing_in_group(id)))
   standing = @standing_in_group(duplicate)
   if standing.merged_into?.id != kept_id { panic("a duplicate names its kept link") }
   if age_order(@standing_in_group(kept_id)) <= age_order(standing) { return none }
   BorrowedAge { duplicate, aged_from: standing.aged_from, second_chance: standing.second_chance }
+}
+
+spec fn sets_age_before(chosen: Standing, other: Standing) -> Bool {
+  if other.second_chance is none {
+    chosen.second_chance is not none or chosen.aged_from <= other.aged_from
+  } else {
+    chosen.second_chance is not none and chosen.aged_from <= other.aged_from
+  }
 }
 
 fn age_order(standing: Standing) -> (Bool, Moment) {
@@ -84,16 +128,33 @@ fn age_order(standing: Standing) -> (Bool, Moment) {
 // Brings the votes of a kept link's group up to date.
 fn Ledger.recounted(self, id: Str, take standing: Standing) -> Standing {
   group = standing.group else return standing
-  Standing { ..standing, group: Group { ..group, votes: @count_voters(id, group.duplicates) } }
+  Standing { ..standing, group: Group { ..group, votes: @group_voters(id, group.duplicates).size } }
 }
 
-fn Ledger.count_voters(self, kept_id: Str, duplicates: [Text]) -> Votes {
+fn Ledger.group_voters(self, kept_id: Str, duplicates: [Text]) -> Set<Text> {
+  claim every member: Text {
+    result.has(member)
+      == (@votes.row((kept_id, member)) is not none
+        or any id in duplicates { @votes.row((id, member)) is not none })
+  }
+
   var voters = Set.of(@voters_for(kept_id))
-  for id in duplicates { voters.extend(@voters_for(id)) }
-  voters.size
+  for done, id in duplicates {
+    invariant every member: Text {
+      voters.has(member)
+        == (@votes.row((kept_id, member)) is not none
+          or any i in 0..done { @votes.row((duplicates[i], member)) is not none })
+    }
+
+    voters.extend(@voters_for(id))
+  }
+
+  voters
 }
 
 fn Ledger.voters_for(self, id: Str) -> List<Text> {
+  claim every member: Text { result.has(member) == (@votes.row((id, member)) is not none) }
+
   @votes.all().under(id).keys().map(((_, member)) => member)
 }
 
