@@ -1,4 +1,5 @@
-// Runs the server on links that were saved when all of asn.au, gouv.fr or workers.dev was one site.
+// Runs the server on older data: links that were saved when all of asn.au, gouv.fr or workers.dev
+// was one site, and a store from before links could be merged.
 import json
 import server/rules
 import server/saved_state
@@ -111,4 +112,27 @@ test "a repeat joins a stored link, which keeps its site" {
     again = scene.submit(sign_up("ann"), "https://kites.asn.au:8443/old")
     expect again.int_at("votes") == 2 and again.text_at("site") == "asn.au"
   })
+}
+
+// The last build without merges wrote these files. Ann and Bob vote for one link, and Bob and Cyd
+// for another. Each line of the replies is a path, and what that build answered.
+const old_store: [(Str, [u8])] = embed "../test/before_merges/data/"
+const old_replies: Str = embed "../test/before_merges/replies.txt"
+
+test "links that were saved before merges existed can be merged, and their past stays as it was" {
+  paths = old_store.map(((name, _)) => "data/{name}")
+  files = List.filled_by(paths.size, i => (paths[i][..], old_store[i].1))
+  scenarios.run(
+    main.main,
+    settings: ["ADMIN_NAME=admin", "ADMIN_PASSWORD=admin password"],
+    files: files,
+    () => {
+      ids = ids_on(anonymous().get("/front"))
+      expect scene.merge(scene.log_in("admin"), ids[0], ids[1]).int_at("votes") == 3
+      for line in old_replies.lines() {
+        (path, reply) = line.cut(' ')
+        expect anonymous().get(path).body == reply
+      }
+    },
+  )
 }

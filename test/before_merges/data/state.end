@@ -1,0 +1,2 @@
+
+4183173424 7470 12 2 3995
