@@ -140,6 +140,11 @@ pub fn a_past_explanation_never_changes(
     before.ledger.candidate(id, at) == after.ledger.candidate(id, at)
   }
 
+  // The reasons are made from the link's view, so that has to be the same first.
+  prove if first is :replied(one) and again is :replied(other) {
+    other.placing.value.link == one.placing.value.link
+  }
+
   proof_only(identical(again, first))
 }
 

@@ -32,6 +32,7 @@ pub fn Ledger.merge(edit self, tx: Tx, id: Str, into: Str, reason: Str, moderato
   claim if succeeds { @is_merged_into(id, into) }
   claim if (old self).is_merged_into(id, into) { identical(self, old self) }
   claim @only_regrouped(old self)
+  claim if (old self).has_valid_starts() { @keeps_ages_lent(old self) }
 
   (standing, kept) = (@standing(id), @standing(into))
   if id == into {
@@ -55,7 +56,12 @@ pub fn Ledger.merge(edit self, tx: Tx, id: Str, into: Str, reason: Str, moderato
   duplicates.sort_by(other => @link(other)?.submitted_at else panic("a link is never removed"))
   merged_into = Merge { id: into, by: moderator_name, reason, at: @next_time(tx) }
   @record(tx, id, Standing { ..standing, merged_into })
-  @record_too(into, Standing { ..kept, group: @group_of(into, duplicates) })
+  group = @group_of(into, duplicates)
+  spec borrowed = group?.age
+  @record_too(into, Standing { ..kept, group })
+
+  // The kept link's new row leaves the duplicate's as it was.
+  prove if borrowed is some(age) { @lends(age, into, @now) }
 }
 
 // Does nothing if the link isn't a duplicate.

@@ -10,6 +10,7 @@ import web
 data Login is Json { name: Text, password: Text }
 data Joined is Json { token: Text }
 data Submission is Json { url: Text, title: Text }
+data Merge is Json { into: Text, reason: Text }
 data Link is Json { id: Text, title: Text, votes: Int }
 data Entry is Json { link: Link, reasons: List<Text> }
 data Page is Json { at: Text, entries: List<Entry> }
@@ -17,16 +18,26 @@ data Page is Json { at: Text, entries: List<Entry> }
 // Starts the server, and waits until it says that it's ready.
 fn start() -> exec.Child {
   program = settings.program("PROGRAM") else panic("PROGRAM isn't set")
-  options = exec.Start { output: :pipe, overrides: exec.any_environment() }
+  options = exec.Start {
+    output: :pipe,
+    settings: [
+      exec.EnvVar { name: "ADMIN_NAME", value: "admin" },
+      exec.EnvVar { name: "ADMIN_PASSWORD", value: "a long password" },
+    ],
+    overrides: exec.any_environment(),
+  }
+
   :started(server) = exec.start(program, options) else panic("the server didn't start")
   if Exec.stream(server, :output)?.next() is none { panic("the server didn't start") }
   server
 }
 
-fn join(url: Url, name: Str) -> web.Client {
+fn join(url: Url, name: Str) -> web.Client { sign_in(url, "/join", name) }
+
+fn sign_in(url: Url, route: Url, name: Str) -> web.Client {
   var api = web.Client { site: web.site(url) }
   token =
-    api.post_json<Joined>("/join", json.encode(Login { name, password: "a long password" })).token
+    api.post_json<Joined>(route, json.encode(Login { name, password: "a long password" })).token
   api.auth = web.bearer_from_secret(copy token, url)
   api
 }
@@ -60,6 +71,18 @@ fn main() {
   _ = exec.stop(server, :kill, 0s)
   server = start()
   if submit(join(url, "late"), longest_url, "Again").votes != 6 { panic("a vote is lost") }
+
+  // The largest group, with the longest reasons. The admin votes for each duplicate, and counts
+  // once.
+  admin = sign_in(url, "/login", "admin")
+  for n in 0..50 {
+    id = submit(admin, "https://mirror{n}.example/", "A copy").id
+    merge = json.encode(Merge { into: best.id, reason: longest_title })
+    request = web.Request { method: "PUT", body: :json(merge) }
+    kept = admin.request("/links/{id}/merge", request).parse_json<Link>()
+    if kept.votes != 7 { panic("a group is miscounted") }
+  }
+
   if members[0].get_json<Page>("/front?at={page.at}") != page { panic("a past page has changed") }
 
   // On Windows, :term is a kill.
