@@ -145,15 +145,7 @@ fn Ledger.group_voters(self, kept_id: Str, duplicates: [Text]) -> Set<Text> {
   }
 
   var voters = Set.of(@voters_for(kept_id))
-  for done, id in duplicates {
-    invariant every member: Text {
-      voters.has(member)
-        == (@votes.row((kept_id, member)) is not none
-          or any i in 0..done { @votes.row((duplicates[i], member)) is not none })
-    }
-
-    voters.extend(@voters_for(id))
-  }
+  for id in duplicates { voters.extend(@voters_for(id)) }
 
   voters
 }

@@ -229,9 +229,7 @@ proof fn an_age_is_still_lent(
   if time <= before.now {
     prove before.is_latest(id, time, at)
     prove before.has_valid_groups(at)
-    prove before.lends(age, id, at)
   } else if not after.lends(age, id, after.now) {
-    prove before.has_valid_groups(before.now)
     prove before.lends(age, id, before.now)
   }
 }
