@@ -282,7 +282,9 @@ fn do_something(edit ledger: Ledger, edit rng: random.Rng, now: Moment, merges: 
       :penalize(percent) =>
         ledger.set_penalty(tx, id, score.Penalty { percent, reason: "", by: member })
     }
-  } catch error.Error { status: 404 | 409, .. } {}
+  } catch refusal {
+    expect refusal.status == 404 or refusal.status == if action == :merge(id) { 400 } else { 409 }
+  }
 
   ledger.check_rules(before, edit tx)
   expect tx.broken_rule is none
