@@ -33,7 +33,8 @@ None.
   with no value, but a path such as `#utm_zones/33` stays. A bare `#`, `#/` or `#!` goes.
 - What's left chooses the page if it begins with `!`, or has `=` or `/`, unescaped. Percent escapes
   make no difference between two such fragments. Either way, readers get what's left.
-- In a fragment's own `?` part, an escaped `&`, `=`, `+` or `?` does make a difference, as in a query.
+- In a fragment's own `?` part, an escaped `&`, `=`, `+` or `?` does make a difference, as in a
+  query.
 - A parameter such as `ref` or `si` is kept, since it's only tracking on some sites.
 - A tracking parameter may be set off by `;` or `&amp;` as well as `&`, so `?PHPSESSID=x;topic=7` and
   `?topic=7;PHPSESSID=x` are `?topic=7`. In a path, only `;jsessionid=` is a session parameter.
@@ -58,11 +59,11 @@ None.
   are a group.
 - A vote or repeat submission belongs to the link whose id or address was used. A withdrawal through
   any link of a group removes the member's votes from all of them. Each reply shows the kept link.
-- A kept link has its group's votes and age, also in a tie. If any link of the group has had a second
-  chance, it shows the earliest, and is refused another. All else is its own, and only its own site
-  and penalty count.
-- A penalty or second chance given to a kept link stays with it after an undo. A duplicate's can't be
-  set, lifted or granted (409, `merged`).
+- A kept link has its group's votes and age, also in a tie. If any link of the group has had a
+  second chance, it shows the earliest, and is refused another. All else is its own, and only its
+  own site and penalty count.
+- A penalty or second chance given to a kept link stays with it after an undo. A duplicate's can't
+  be set, lifted or granted (409, `merged`).
 - A duplicate shows its own numbers. It's on no page, takes none of its site's places, and isn't
   counted among the links that others passed. `merged` comes before any other cause of its absence.
 - A merge gets 404 for an unknown link, and then 400 for a link into itself. Repeating one that's in

@@ -45,10 +45,11 @@ into the other. The *kept link* and its *duplicates*, at most 50, are a *group*.
 The kept link lists its `duplicates`, and has a vote for each member who votes for any link of the
 group. It ages from the group's earliest second chance, or else its earliest submission. A duplicate
 is on no front page, but can still be read, with its own numbers and `merged_into`. Each vote stays
-with the link that it was given to, so after an undo the link stands by its own. A withdrawal takes a
-member's votes from the whole group.
+with the link that it was given to, so after an undo the link stands by its own. A withdrawal takes
+a member's votes from the whole group.
 
-Each change to a group counts its voters again. That took 10 to 15 ms for 51 links with 500 votes each.
+Each change to a group counts its voters again. That took 10 to 15 ms for 51 links with 500 votes
+each.
 
 ## Warnings for the operator
 
