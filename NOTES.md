@@ -1,7 +1,9 @@
 # Notes
 
 ## Open questions
-None.
+- Should a corrected title also reach past pages? It "simply replaces the old one", but rule 4 says
+  that a past page never changes. For now rule 4 wins: a page or an explanation for an `at` before
+  the correction has the title of that time. So a misleading title can still be read there.
 
 ## Rules that must always hold
 1. I count for at most one vote on a link, however often and under whatever spelling I submit it or
@@ -10,15 +12,18 @@ None.
    their fragments choose them. Tracking in a fragment neither splits votes nor reaches readers.
 3. A link's score never rises just because time has passed.
 4. A past front page or its explanation never changes, whatever anyone does later, and however
-   addresses or sites come to be told apart. It shows the merges that were in force at its time.
+   addresses or sites come to be told apart. It shows the merges and titles of its own time.
 5. No site has more than its share of a front page.
 6. I never see a site that I've hidden on my front page, and nobody else can see or change what I
    hide. Nothing that I hid comes back when a site is split.
-7. Only a moderator can penalize a link, give it a second chance, merge it or undo a merge.
+7. Only a moderator can penalize a link, give it a second chance, merge it, undo a merge or change
+   its title.
 8. A link gets at most one second chance, and nothing else makes its own age start again. A group
    ages from its earliest second chance, or else its earliest submission, and never from a merge.
 9. Neither merging nor undoing adds, loses or moves a vote of mine.
 10. A merge that's undone, with nothing between, leaves every link as it would have been without it.
+11. Correcting a title changes nothing else about any link: not its address, submitter, votes, age,
+    penalty, group or position.
 
 ## Other rules
 **Addresses**
@@ -40,8 +45,8 @@ None.
   `?topic=7;PHPSESSID=x` are `?topic=7`. In a path, only `;jsessionid=` is a session parameter.
 - No address is ever fetched, so a redirect or a shortened address is a link of its own, until a
   moderator merges it.
-- A link keeps the first submission's title, its address less the noise, and the site that it was
-  saved with. For now not even a moderator can correct those, and a link can't be deleted.
+- A link keeps the first submission's address less the noise, and the site that it was saved with.
+  For now not even a moderator can correct those, and a link can't be deleted.
 - Stored links don't merge when tidying improves. If two turn out to be the same page, both stay, each
   with its own votes and penalty. Repeats go to the one that was saved in today's form, or else to
   the oldest.
@@ -70,6 +75,15 @@ None.
   force changes nothing, even its reason. Otherwise 409 is for `merged`, `has_duplicates` and
   `too_many_duplicates` (a kept link may have 50), in that order.
 - Undoing a link that isn't a duplicate changes nothing, even if it's a kept link.
+
+**Titles**
+- A link has its first submission's title until a moderator corrects it, which they may do any
+  number of times. A repeat submission never changes it.
+- Any link's title can be corrected, even a buried link's or a duplicate's. No other link of its
+  group gets that title, and it lasts through a merge or an undo.
+- Sending the title that a link already has gets 200, and changes nothing.
+- A missing or invalid title gets 400, even for an unknown link.
+- No reply says that a title was corrected, by whom or why.
 
 **Pages**
 - A repeat submission adds a vote, and doesn't renew the link's age.
