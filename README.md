@@ -34,6 +34,7 @@ lists the names that it answers to. Sign up, and use the token that comes back:
 | `POST /links/:id/second-chance` | moderator | Starts the link's age again, once |
 | `PUT /links/:id/merge` | moderator | Makes it a duplicate of the link `into`, with a `reason`, and returns that kept link |
 | `DELETE /links/:id/merge` | moderator | Undoes that, and returns link `:id` |
+| `PUT /links/:id/title` | moderator | Corrects its `title` from now on, and returns link `:id`. Earlier pages keep the title that they had |
 | `PUT`, `DELETE /moderators/:name` | admin | Appoints or dismisses a moderator |
 | `GET /healthz` | anyone | Says that the server is up |
 

@@ -17,6 +17,8 @@ import ./score { BorrowedAge, Group, Merge, Penalty, SecondChance, Standing }
 // A link is as its first submission made it.
 pub data Link { address: Address, title: Text, submitted_by: Text, submitted_at: Moment }
 
+pub fn Link.title_with(self, standing: Standing) -> Text { standing.corrected_title else @title }
+
 // The identity that the link would get now. It's not the saved one if tidying has since improved.
 fn Link.identity_today(self) -> Text? { address.tidy(@address.url)?.identity }
 
@@ -323,6 +325,19 @@ pub fn Ledger.grant_second_chance(edit self, tx: Tx, id: Str, moderator_name: St
   // It's now the only link of its group that has had one, so it goes by its own age.
   group = standing.group.map(group => Group { ..group, age: none })
   @record(tx, id, Standing { ..standing, aged_from: at, second_chance, group })
+}
+
+// Does nothing if the link already has this title. A correction goes in the history, so that past
+// pages keep the title that they had.
+pub fn Ledger.correct_title(edit self, tx: Tx, id: Str, title: Str) {
+  standing = @standing(id)
+  link = @link(id) else panic("a link is never removed")
+  if link.title_with(standing) == title { return }
+
+  @record(tx, id, Standing { ..standing, corrected_title: title })
+
+  // `agrees_with_its_group` asks this of every change to a duplicate.
+  if standing.merged_into is some(merge) { @record_too(merge.id, @standing_in_group(merge.id)) }
 }
 
 pub fn Ledger.check_rules(self, before: Ledger, edit tx: Tx) {

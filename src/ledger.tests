@@ -170,3 +170,13 @@ test "of links that now prove to be one page, the tidiest takes repeats, or else
 
   expect ledger.id_with(plain.identity) == "4"
 }
+
+test "sending the title that a link already has records nothing" {
+  var ledger = Ledger {}
+  _ = submit_as(edit ledger, "ann", "kites", tidied("https://example.com/kites"))
+  tx = saved_state.fake_tx("bo", start + 1h, access.moderator)
+  for (title, rows) in [("Kites", 1), ("Box kites", 2), ("Box kites", 2), ("Kites", 3)] {
+    ledger.correct_title(tx, "kites", title)
+    expect ledger.history.count_under("kites") == rows
+  }
+}

@@ -6,7 +6,7 @@ import server/rate
 import server/verbs { Verbs }
 import ./accounts
 import ./address
-import ./ledger { Ledger, Link, Submission }
+import ./ledger { Ledger, Submission }
 import ./ranking { Candidate }
 import ./score { Merge, Penalty, SecondChance, Standing }
 import ./state { database }
@@ -43,16 +43,16 @@ pub data LinkView {
 
 pub LinkView is Json { skip age_source }
 
-// The view has the link's own address and title, and the votes, moderation and score of that time.
+// The view has the link's own address, and the title, votes, moderation and score of that time.
 pub spec fn LinkView.is_as_of(self, ledger: Ledger, at: Moment) -> Bool {
   ledger.link(@id) is some(link)
     and @url == link.address.url
     and @site == link.address.site
-    and @title == link.title
     and @submitted_by == link.submitted_by
     and @submitted_at == link.submitted_at
     and any standing: Standing {
       ledger.stood(@id, at, standing)
+        and @title == (standing.corrected_title else link.title)
         and @votes == standing.pooled().votes
         and @age_minutes == standing.pooled().minutes_old(at)
         and @freshness == score.freshness_by_formula(standing.pooled().minutes_old(at))
@@ -88,15 +88,15 @@ pub fn view_at(ledger: Ledger, id: Str, at: Moment) -> LinkView {
     every link: Candidate { not (link.id == id and ledger.had(link, at)) }
   }
 
-  Link { address, title, submitted_by, submitted_at } = error.found(ledger.link(id))
+  link = error.found(ledger.link(id))
   standing = error.found(ledger.standing_at(id, at)).pooled()
   LinkView {
     id,
-    url: address.url,
-    site: address.site,
-    title,
-    submitted_by,
-    submitted_at,
+    url: link.address.url,
+    site: link.address.site,
+    title: link.title_with(standing),
+    submitted_by: link.submitted_by,
+    submitted_at: link.submitted_at,
     votes: standing.votes,
     age_minutes: standing.age_minutes(at),
     freshness: score.freshness(standing.age_minutes(at)),

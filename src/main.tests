@@ -20,6 +20,7 @@ fn set_up_member(name: Str) -> Customer {
   _ = scene.merge(admin, duplicate, overlooked)
   _ = scene.undo_merge(admin, duplicate)
   _ = scene.merge(admin, duplicate, id)
+  _ = scene.correct_title(admin, duplicate, "Box kites")
   _ = admin.put("/moderators/{name}", "")
   _ = admin.delete("/moderators/{name}")
   Customer {
@@ -27,6 +28,7 @@ fn set_up_member(name: Str) -> Customer {
     staff: [admin],
     staff_only: [
       "/moderators/*", "/links/:id/penalty", "/links/:id/second-chance", "/links/:id/merge",
+      "/links/:id/title",
     ],
     leavers: [(spare, spare.new_request("POST", "/logout", ""))],
   }

@@ -19,6 +19,7 @@ pub fn add_routes(edit router: http.Router<Text>) {
   router.write("POST /links/:id/second-chance", grant_second_chance)
   router.write("PUT /links/:id/merge", merge)
   router.write("DELETE /links/:id/merge", undo_merge)
+  router.write("PUT /links/:id/title", correct_title)
 }
 
 fn appoint(caller: Staff<Text>, request: Request, name: Str) -> Response {
@@ -76,6 +77,15 @@ fn merge(caller: Staff<Text>, request: Request, id: Str, sent: SentMerge) -> Res
 fn undo_merge(caller: Staff<Text>, request: Request, id: Str) -> Response {
   database.write(request, caller, (state, tx) => {
     state.ledger.undo_merge(tx, id)
+    http.json_of(200, links.view_of(state.ledger, id))
+  })
+}
+
+data SentTitle is Json { title: Line }
+
+fn correct_title(caller: Staff<Text>, request: Request, id: Str, sent: SentTitle) -> Response {
+  database.write(request, caller, (state, tx) => {
+    state.ledger.correct_title(tx, id, sent.title)
     http.json_of(200, links.view_of(state.ledger, id))
   })
 }

@@ -40,3 +40,7 @@ pub fn merge(moderator: TestClient, id: Str, into: Str, reason: Str = "Same vide
 }
 
 pub fn undo_merge(moderator: TestClient, id: Str) -> Reply { moderator.delete("/links/{id}/merge") }
+
+pub fn correct_title(moderator: TestClient, id: Str, title: Str) -> Reply {
+  moderator.put("/links/{id}/title", json.object().put("title", title).finish())
+}

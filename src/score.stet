@@ -37,6 +37,7 @@ pub data Standing {
   second_chance: SecondChance? = none,
   merged_into: Merge? = none,
   group: Group? = none,  // Only a kept link has one.
+  corrected_title: Text? = none,
 }
 
 pub fn Standing.duplicates(self) -> List<Text> { @group?.duplicates else [] }
