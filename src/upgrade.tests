@@ -1,9 +1,9 @@
 // Runs the server on older data: links that were saved when all of asn.au, gouv.fr or workers.dev
-// was one site, and a store from before links could be merged.
+// was one site, and stores from before links could be merged or their titles corrected.
 import json
 import server/rules
 import server/saved_state
-import server/scenarios { anonymous }
+import server/scenarios { anonymous, wait }
 import ./address { Address }
 import ./ledger { Submission }
 import ./main
@@ -114,12 +114,9 @@ test "a repeat joins a stored link, which keeps its site" {
   })
 }
 
-// The last build without merges wrote these files. Ann and Bob vote for one link, and Bob and Cyd
-// for another. Each line of the replies is a path, and what that build answered.
-const old_store: [(Str, [u8])] = embed "../test/before_merges/data/"
-const old_replies: Str = embed "../test/before_merges/replies.txt"
-
-test "links that were saved before merges existed can be merged, and their past stays as it was" {
+// Runs the scene on a store that an older build wrote, and then checks that its past is as it was.
+// Each line of the replies is a path, and what that build answered.
+fn with_old_store(old_store: [(Str, [u8])], old_replies: Str, scene: fn()) {
   paths = old_store.map(((name, _)) => "data/{name}")
   files = List.filled_by(paths.size, i => (paths[i][..], old_store[i].1))
   scenarios.run(
@@ -127,12 +124,40 @@ test "links that were saved before merges existed can be merged, and their past 
     settings: ["ADMIN_NAME=admin", "ADMIN_PASSWORD=admin password"],
     files: files,
     () => {
-      ids = ids_on(anonymous().get("/front"))
-      expect scene.merge(scene.log_in("admin"), ids[0], ids[1]).int_at("votes") == 3
+      scene()
       for line in old_replies.lines() {
         (path, reply) = line.cut(' ')
         expect anonymous().get(path).body == reply
       }
     },
   )
+}
+
+// The last build without merges wrote these files. Ann and Bob vote for one link, and Bob and Cyd
+// for another.
+const store_before_merges: [(Str, [u8])] = embed "../test/before_merges/data/"
+const replies_before_merges: Str = embed "../test/before_merges/replies.txt"
+
+test "links that were saved before merges existed can be merged, and their past stays as it was" {
+  with_old_store(store_before_merges, replies_before_merges, () => {
+    ids = ids_on(anonymous().get("/front"))
+    expect scene.merge(scene.log_in("admin"), ids[0], ids[1]).int_at("votes") == 3
+  })
+}
+
+// The last build without corrections wrote these. They have "Box ktes", and its older duplicate.
+const store_before_titles: [(Str, [u8])] = embed "../test/before_titles/data/"
+const replies_before_titles: Str = embed "../test/before_titles/replies.txt"
+
+test "titles that were saved before corrections existed can be corrected, but not in the past" {
+  with_old_store(store_before_titles, replies_before_titles, () => {
+    wait(2s)  // Until its first tick, the ledger's clock is where the old build left it.
+    (admin, saved) = (scene.log_in("admin"), anonymous().get("/links"))
+    for i, (typo, title) in [("Box ktes", "Box kites"), ("A cpy", "A copy")] {
+      expect saved.text_at("links.{i}.title") == typo
+      expect scene.correct_title(admin, saved.text_at("links.{i}.id"), title).status() == 200
+      expect anonymous().get("/links").json_at("links.{i}")
+        == saved.json_at("links.{i}").replace(typo, title)
+    }
+  })
 }
