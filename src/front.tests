@@ -243,6 +243,7 @@ fn do_something(edit ledger: Ledger, edit rng: random.Rng, now: Moment, merges: 
     :withdraw,
     :second_chance,
     :penalize(25 * rng.below(5)),
+    :correct_title(if rng.below(3) == 0 { id } else { "title {rng.below(2)}" }),
   ]
 
   // Half of the merges are into a few links, so that some groups grow large.
@@ -278,6 +279,7 @@ fn do_something(edit ledger: Ledger, edit rng: random.Rng, now: Moment, merges: 
       :second_chance => ledger.grant_second_chance(tx, id, member)
       :merge(into) => ledger.merge(tx, id, into, "Same page", member)
       :undo_merge => ledger.undo_merge(tx, id)
+      :correct_title(title) => ledger.correct_title(tx, id, title)
       :penalize(0) => ledger.set_penalty(tx, id, none)
       :penalize(percent) =>
         ledger.set_penalty(tx, id, score.Penalty { percent, reason: "", by: member })
@@ -329,6 +331,7 @@ fn account_of(ledger: Ledger, id: Str, at: Moment, hidden: [Text]) -> Account? {
   expect (position is none) != (left_out is none)
   Account {
     place: if left_out is some(absence) { absence.name } else { "{position else 0}" },
+    title: link.title,
     votes: link.votes,
     penalty: link.penalty?.percent else 0,
     had_second_chance: link.second_chance is not none,
@@ -378,6 +381,27 @@ test "a merge that's undone leaves every link as it would have been without it" 
   untouched.catch_up(saved_state.fake_tx("", ledger.now))
   for id in ids {
     expect placing_of(ledger, id, ledger.now, Set()) == placing_of(untouched, id, ledger.now, Set())
+  }
+}
+
+test "corrections leave every explanation as it would have been, but for its title" (seed: u32) {
+  var rng = random.new(seed), ledger = Ledger.empty()
+  for _ in 0..300 {
+    _ = do_something(edit ledger, edit rng, ledger.now + 10m, merges: true)
+  }
+
+  var untouched = copy ledger
+  ids = ledger.newest_ids("", 60).items
+  corrected = ids.filter(_ => rng.below(2) == 0)
+  for id in corrected {
+    ledger.correct_title(saved_state.fake_tx("mod", ledger.now + 1m, access.moderator), id, "New")
+  }
+
+  untouched.catch_up(saved_state.fake_tx("", ledger.now))
+  for id in ids {
+    var expected = placing_of(untouched, id, ledger.now, Set())
+    if corrected.has(id) { expected.link.title = "New" }
+    expect placing_of(ledger, id, ledger.now, Set()) == expected
   }
 }
 

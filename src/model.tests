@@ -9,12 +9,14 @@ pub type Action =
   | second_chance
   | merge(Text)
   | undo_merge
+  | correct_title(Text)
 
 pub data Event { at: Moment, member: Text, link: Text, site: Text, action: Action }
 
 data Tally {
   link: Text,
   site: Text,
+  title: Text,
   since: Moment,
   voters: Set<Text> = Set(),
   penalty: Int = 0,
@@ -32,6 +34,7 @@ fn own_tallies(log: [Event], at: Moment) -> List<Tally> {
       all[event.link] = Tally {
         link: event.link,
         site: event.site,
+        title: event.link,  // A link is submitted with its id for a title.
         since: event.at,
         kept: event.link,
       }
@@ -57,6 +60,7 @@ fn own_tallies(log: [Event], at: Moment) -> List<Tally> {
         tally.kept = into
       }
       :undo_merge => tally.kept = event.link
+      :correct_title(title) => tally.title = title
     }
   }
 
@@ -116,6 +120,7 @@ pub fn passed(log: [Event], at: Moment, hidden: [Text]) -> List<(Int, Int)> {
 // What an explanation says about one link. `place` is its position, or else why it's left out.
 pub data Account {
   place: Text,
+  title: Text,
   votes: Int,
   penalty: Int,
   had_second_chance: Bool,
@@ -146,6 +151,7 @@ pub fn account(log: [Event], at: Moment, hidden: [Text], link: Str) -> Account? 
 
   Account {
     place,
+    title: tally.title,
     votes: tally.voters.size,
     penalty: tally.penalty,
     had_second_chance: tally.had_second_chance,
