@@ -330,14 +330,28 @@ pub fn Ledger.grant_second_chance(edit self, tx: Tx, id: Str, moderator_name: St
 // Does nothing if the link already has this title. A correction goes in the history, so that past
 // pages keep the title that they had.
 pub fn Ledger.correct_title(edit self, tx: Tx, id: Str, title: Str) {
+  claim fails == ((old self).standing_at(id, old @now) is none)
+  claim if succeeds { @has_title(id, title) }
+  claim if fails or (old self).has_title(id, title) { identical(self, old self) }
+  claim if (old self).has_valid_starts() {
+    every other: Text {
+      every its_title: Text {
+        if other != id and (old self).has_title(other, its_title) { @has_title(other, its_title) }
+      }
+    }
+  }
+
   standing = @standing(id)
   link = @link(id) else panic("a link is never removed")
   if link.title_with(standing) == title { return }
 
-  @record(tx, id, Standing { ..standing, corrected_title: title })
+  corrected = Standing { ..standing, corrected_title: title }
+  merge = standing.merged_into else return @record(tx, id, corrected)
 
-  // `agrees_with_its_group` asks this of every change to a duplicate.
-  if standing.merged_into is some(merge) { @record_too(merge.id, @standing_in_group(merge.id)) }
+  // A change to a duplicate has to record its kept link too.
+  kept = @standing_in_group(merge.id)
+  @record(tx, id, corrected)
+  @record_too(merge.id, kept)
 }
 
 pub fn Ledger.check_rules(self, before: Ledger, edit tx: Tx) {
@@ -402,6 +416,20 @@ pub fn Ledger.check_rules(self, before: Ledger, edit tx: Tx) {
   kept_votes_stay_put = tx.keeps_rule("neither a merge nor an undo changes a vote", votes_stay_put)
   proved require kept_votes_stay_put
 
+  keeps_titles = history.all_changes(before.history, ((id, _), _, standing) => {
+    standing?.corrected_title == before.standing_at(id, before.now)?.corrected_title
+  })
+
+  only_titles = votes.all_changes(before.votes, (_, _, _) => false)
+    and history.all_changes(before.history, ((id, _), _, row) => {
+      earlier = before.standing_at(id, before.now) else return false
+      row is some(standing) and keeps_all_but_its_title(earlier, standing)
+    })
+
+  kept_only_titles =
+    tx.keeps_rule("correcting a title changes nothing else", keeps_titles or only_titles)
+  proved require kept_only_titles
+
   groups_agree = history.all_changes(before.history, ((id, at), _, row) => {
     earlier = before.standing_at(id, before.now) else Standing { votes: 0, aged_from: at }
     at == now and row is some(standing) and @agrees_with_its_group(id, earlier, standing)
@@ -427,6 +455,11 @@ pub fn Ledger.check_rules(self, before: Ledger, edit tx: Tx) {
 
 fn without_votes(standing: Standing) -> Standing {
   Standing { ..standing, votes: 0, group: standing.group.map(group => Group { ..group, votes: 0 }) }
+}
+
+// This leaves out the count of its own votes, which `votes_add_up` ties to the votes themselves.
+fn keeps_all_but_its_title(earlier: Standing, standing: Standing) -> Bool {
+  earlier == Standing { ..standing, corrected_title: earlier.corrected_title, votes: earlier.votes }
 }
 
 fn keeps_its_age(earlier: Standing, standing: Standing, at: Moment) -> Bool {

@@ -128,6 +128,25 @@ test "a kept link can't miss a vote for its duplicate" {
   })
 }
 
+test "only a moderator can correct a title" {
+  id = each("kites", "knots", "bends")
+  expect breaks("moderator", (ledger, tx) => ledger.correct_title(tx, id, "New"))
+  expect broken_by((ledger, tx) => ledger.correct_title(tx, id, "New"), access.moderator) is none
+}
+
+test "a correction can't bring a vote or a penalty with it, even for another link" {
+  expect moderator_breaks("nothing else", (ledger, tx) => {
+    ledger.votes.insert(("kites", "bo"), Vote {})
+    ledger.correct_title(tx, "kites", "Box kites")
+  })
+
+  expect moderator_breaks("nothing else", (ledger, tx) => {
+    penalty = Penalty { percent: 50, reason: "Off topic", by: "bo" }
+    ledger.correct_title(tx, "kites", "Box kites")
+    ledger.record_too("knots", Standing { ..ledger.standing("knots"), penalty })
+  })
+}
+
 fn submit_as(edit ledger: Ledger, member: Str, new_id: Str, saved: Address) -> Text {
   submission = Submission { address: saved, title: "Kites", member_name: member }
   ledger.submit(saved_state.fake_tx(member, start), new_id, submission)

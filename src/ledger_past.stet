@@ -15,6 +15,12 @@ pub spec fn Ledger.stood(self, id: Str, at: Moment, standing: Standing) -> Bool 
   }
 }
 
+spec fn Ledger.has_title(self, id: Str, title: Str) -> Bool {
+  @links.row(id) is some(link) and any standing: Standing {
+    @stood(id, @now, standing) and title == (standing.corrected_title else link.title)
+  }
+}
+
 // There was such a link at that time, with these sites, score, age, penalty and kept link.
 pub spec fn Ledger.had(self, link: Candidate, at: Moment) -> Bool {
   @links.row(link.id) is some(saved)
