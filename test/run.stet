@@ -11,6 +11,7 @@ data Login is Json { name: Text, password: Text }
 data Joined is Json { token: Text }
 data Submission is Json { url: Text, title: Text }
 data Merge is Json { into: Text, reason: Text }
+data Correction is Json { title: Text }
 data Link is Json { id: Text, title: Text, votes: Int }
 data Entry is Json { link: Link, reasons: List<Text> }
 data Page is Json { at: Text, entries: List<Entry> }
@@ -82,6 +83,11 @@ fn main() {
     kept = admin.request("/links/{id}/merge", request).parse_json<Link>()
     if kept.votes != 7 { panic("a group is miscounted") }
   }
+
+  correction = Correction { title: "🧵".repeat(300) }
+  correct = web.Request { method: "PUT", body: :json(json.encode(correction)) }
+  corrected = admin.request("/links/{best.id}/title", correct).parse_json<Link>()
+  if corrected.title != correction.title or corrected.votes != 7 { panic("a correction is wrong") }
 
   if members[0].get_json<Page>("/front?at={page.at}") != page { panic("a past page has changed") }
 
