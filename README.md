@@ -49,6 +49,9 @@ is on no front page, but can still be read, with its own numbers and `merged_int
 with the link that it was given to, so after an undo the link stands by its own. A withdrawal takes
 a member's votes from the whole group.
 
+A moderator can freshen an old link more than once, by merging into it a link that has had a second
+chance, and later undoing that and merging in another. Moderators are trusted with that.
+
 Each change to a group counts its voters again. That took 10 to 15 ms for 51 links with 500 votes
 each.
 
@@ -61,7 +64,8 @@ Those would fill the page, and make each request for it take about 0.7 s for 100
 **The machine's clock is believed.** If it's a year ahead for just two seconds, every link fades, and
 new ones don't age for a year. Only restoring a backup undoes that.
 
-**A build from before merges can't open data that this one has written.** Going back takes a backup.
+**A build from before merges can't open data that this one has written.** Nor can one from before
+title corrections, once a title has been corrected. Going back takes a backup.
 
 ## Limits of tidying
 
@@ -98,12 +102,13 @@ are only tested.
 | One vote for each member | A link's own recorded votes are the number of members who vote for it, and a member changes only their own vote. A vote on an existing link is recorded, and a repeat changes nothing. A submission that succeeds leaves its member's vote | That the routes accept a valid submission or vote, also with races and crashes |
 | Spellings are merged | Given an address's tidied form, a submission joins a link that was saved in that form or that tidies to it today, if there is one, and never another. Respelling the percent escapes in a path's segment or a parameter loses nothing | Which addresses count as the same, on generated spellings and a second copy of the tracking names, and which site each is from. The store checks at each change that no two links were saved in the same form |
 | Age never raises a score | A score is exactly what the formula above gives. With its votes, moderation and group unchanged, it's never higher at a later time | That ages keep up with the machine's clock, also after a disk failure |
-| A past page never changes | No change edits a link, or the history up to the latest time that was saved. After any number of changes, a page or a link's explanation for such a time is the same, numbers and reasons included, for a reader who hides the same sites. Each link is shown as it was at that time, merges included, and no route can build a page or a link's view for a later one | That a request waits until its time is final. If it didn't, a check on every call would refuse it. That what was saved survives crashes, a full disk and a clock that's set back. That pages from before merges existed are as the old build gave them |
+| A past page never changes | No change edits a link, or the history up to the latest time that was saved. After any number of changes, a page or a link's explanation for such a time is the same, numbers and reasons included, for a reader who hides the same sites. Each link is shown as it was at that time, title and merges included, and no route can build a page or a link's view for a later one | That a request waits until its time is final. If it didn't, a check on every call would refuse it. That what was saved survives crashes, a full disk and a clock that's set back. That pages from before merges or corrections existed are as the old builds gave them |
 | The page is fair | It's in order, has no link twice and no duplicate, and has at most 30 with at most 3 from a site. Of all the links there were, it leaves one out only if it's a duplicate, fully penalized, hidden, or beaten to every place that it could take. An explanation gives the link's position on that page, or a true cause for its absence, which for a duplicate is always `merged` | The wording of the reasons, and their counts of links that were passed. Pages, counts and explanations are compared with a slow model. That a flood of links doesn't use up a request's memory |
 | Hidden sites | A reader's page has no link from a site that they've saved as hidden, or from a site directly under a hidden `asn.au`, `gouv.fr` or `workers.dev`. A member changes only their own. What one member hides makes no difference to anyone else's page or explanation, or to a refusal of one | That hiding a host saves its site, that any new link can be hidden, that a link which was saved with one of those three sites can be hidden by its host, that hiding any other name hides only its own links, that an explanation uses the reader's hidden sites, and that no other route reveals them. Timing is neither proved nor tested |
 | Quotas | The routes for links, votes and hidden sites save only after charging a quota | That it's the caller's quota, and its size: 1,000 submissions, votes and withdrawals a day, and 2,000 hides and unhides |
-| Moderation | Only a moderator changes a link's penalty, restarts its age, merges it or undoes that. Its own age restarts only at a second chance, and it gets at most one. The route that sets a role does so only for the admin | That a moderator's valid request takes effect |
-| Merges | Neither a merge nor an undo changes any vote, or any link's own age, penalty or second chance. A merge that succeeds is in force, one that's refused or repeated changes nothing, and after an undo the link is no duplicate. A withdrawal removes the member's votes from the kept link and every duplicate that it lists. When a group is worked out, its voters are just the members who vote for one of its links, and its age is from the earliest second chance, or else the earliest submission | The store checks at each change that a kept link and its duplicates name each other, and that the group's saved votes and age are up to date. Tested: that a kept link shows those, that an undo leaves every explanation as it would have been, which merges are refused and how, and the order of `duplicates` |
+| Moderation | Only a moderator changes a link's title or penalty, restarts its age, merges it or undoes that. Its own age restarts only at a second chance, and it gets at most one. The route that sets a role does so only for the admin | That a moderator's valid request takes effect |
+| Merges | Neither a merge nor an undo changes any vote, or any link's own title, age, penalty or second chance. A merge that succeeds is in force, one that's refused or repeated changes nothing, and after an undo the link is no duplicate. A withdrawal removes the member's votes from the kept link and every duplicate that it lists. When a group is worked out, its voters are just the members who vote for one of its links, and its age is from the earliest second chance, or else the earliest submission | The store checks at each change that a kept link and its duplicates name each other, and that the group's saved votes and age are up to date. Tested: that a kept link shows those, that an undo leaves every explanation as it would have been, which merges are refused and how, and the order of `duplicates` |
+| Titles | A change that corrects a title changes no member's vote, and no link's address, submitter, penalty, second chance, group or the time that it ages from. A correction of an existing link gives it that title, and leaves every other link's alone. One for an unknown link, or to the title that the link has, changes nothing | That a correction leaves every position, score and reason as it would have been. That a moderator's own vote, repeat submission, penalty or second chance leaves a title alone. Which titles are refused, and each refusal's status |
 
 A page's proofs start at `page_for` in src/front.stet and in src/front_proofs.stet, and the rules about
 stored data at `check_rules` in src/ledger.stet.
