@@ -10,9 +10,11 @@ All of this was on the built server, and went as it should unless it's listed be
 - 3,000 random submissions, votes, withdrawals, penalties, second chances, merges, undos,
   corrections and hides. After each, a guest's page and a member's matched a separate model. Every
   link was under a minute old, so this didn't try aging.
+- A two-minute-old link after a restart, through a merge, a correction, a penalty, a second chance
+  and an undo. Ages and scores followed the formula, and an earlier page stayed the same.
 - Eight callers who voted, merged, undid and corrected at once, with a kill in the middle. No
   acknowledged link was lost, and 7,301 earlier pages and explanations were the same afterwards.
-- About 100 pairs of spellings and odd hosts, and odd titles, names, times and cursors.
+- About 120 pairs of spellings and odd hosts, and odd titles, names, times and cursors.
 - Guests, members and moderators on routes above their roles, an ended session, a repeated
   idempotency key, and both quotas and the 1,000 hidden sites over eight connections.
 - The largest group, with 500 votes for each link: under 20 ms for a change. 450,000 links: 1 to
@@ -42,6 +44,8 @@ one link.**
   rule 2, tracking neither merges pages nor splits votes.
 - Seen: Ann's `url` is `https://docs.example/#/guide`, and Bob gets 200 and that link, with 2 votes.
   A later `https://docs.example/#/guide#install` gets 201, apart from Ann's.
+- Tracking that begins a fragment does the same: `#utm_source=x#/p/1` and `#utm_source=x#/p/2`
+  become one link, with no fragment.
 
 **3. Just after a start, the current page is as old as the outage.** This is minor, and the last
 ticket's closing note mentions it too.
