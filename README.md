@@ -92,23 +92,98 @@ took about 140 ms for 100,000 links. It keeps only the best 30 as it goes, and c
 
 ## What's proved, and what's only tested
 
-The proofs about stored data cover every route. They take the store's own code on trust, are about
-calls that return, and assume that the data was written by this program. A proof about a reply stops
-at the value that a handler's helper builds. Signing in, calling that helper and writing the JSON
-are only tested.
+*Checked* means that the server tests a rule as it runs, and refuses a request that would break it.
+The rules below share these gaps:
 
-| Rule | Proved | Only tested, or checked as it runs |
-|-|-|-|
-| One vote for each member | A link's own recorded votes are the number of members who vote for it, and a member changes only their own vote. A vote on an existing link is recorded, and a repeat changes nothing. A submission that succeeds leaves its member's vote | That the routes accept a valid submission or vote, also with races and crashes |
-| Spellings are merged | Given an address's tidied form, a submission joins a link that was saved in that form or that tidies to it today, if there is one, and never another. Respelling the percent escapes in a path's segment or a parameter loses nothing | Which addresses count as the same, on generated spellings and a second copy of the tracking names, and which site each is from. The store checks at each change that no two links were saved in the same form |
-| Age never raises a score | A score is exactly what the formula above gives. With its votes, moderation and group unchanged, it's never higher at a later time | That ages keep up with the machine's clock, also after a disk failure |
-| A past page never changes | No change edits a link, or the history up to the latest time that was saved. After any number of changes, a page or a link's explanation for such a time is the same, numbers and reasons included, for a reader who hides the same sites. Each link is shown as it was at that time, title and merges included, and no route can build a page or a link's view for a later one | That a request waits until its time is final. If it didn't, a check on every call would refuse it. That what was saved survives crashes, a full disk and a clock that's set back. That pages from before merges or corrections existed are as the old builds gave them |
-| The page is fair | It's in order, has no link twice and no duplicate, and has at most 30 with at most 3 from a site. Of all the links there were, it leaves one out only if it's a duplicate, fully penalized, hidden, or beaten to every place that it could take. An explanation gives the link's position on that page, or a true cause for its absence, which for a duplicate is always `merged` | The wording of the reasons, and their counts of links that were passed. Pages, counts and explanations are compared with a slow model. That a flood of links doesn't use up a request's memory |
-| Hidden sites | A reader's page has no link from a site that they've saved as hidden, or from a site directly under a hidden `asn.au`, `gouv.fr` or `workers.dev`. A member changes only their own. What one member hides makes no difference to anyone else's page or explanation, or to a refusal of one | That hiding a host saves its site, that any new link can be hidden, that a link which was saved with one of those three sites can be hidden by its host, that hiding any other name hides only its own links, that an explanation uses the reader's hidden sites, and that no other route reveals them. Timing is neither proved nor tested |
-| Quotas | The routes for links, votes and hidden sites save only after charging a quota | That it's the caller's quota, and its size: 1,000 submissions, votes and withdrawals a day, and 2,000 hides and unhides |
-| Moderation | Only a moderator changes a link's title or penalty, restarts its age, merges it or undoes that. Its own age restarts only at a second chance, and it gets at most one. The route that sets a role does so only for the admin | That a moderator's valid request takes effect |
-| Merges | Neither a merge nor an undo changes any vote, or any link's own title, age, penalty or second chance. A merge that succeeds is in force, one that's refused or repeated changes nothing, and after an undo the link is no duplicate. A withdrawal removes the member's votes from the kept link and every duplicate that it lists. When a group is worked out, its voters are just the members who vote for one of its links, and its age is from the earliest second chance, or else the earliest submission | The store checks at each change that a kept link and its duplicates name each other, and that the group's saved votes and age are up to date. Tested: that a kept link shows those, that an undo leaves every explanation as it would have been, which merges are refused and how, and the order of `duplicates` |
-| Titles | A change that corrects a title changes no member's vote, and no link's address, submitter, penalty, second chance, group or the time that it ages from. A correction of an existing link gives it that title, and leaves every other link's alone. One for an unknown link, or to the title that the link has, changes nothing | That a correction leaves every position, score and reason as it would have been. That a moderator's own vote, repeat submission, penalty or second chance leaves a title alone. Which titles are refused, and each refusal's status |
+- **Routes.** The proofs about who may change saved data, and about what never changes, cover every
+  route. A proof about one action, such as a vote or a page, covers the function that does the work.
+  It's only tested that the route gives that function the right member, link and values, and sends
+  back its answer.
+- **Roles.** Signing in is only tested, and so is who counts as a moderator or the admin.
+- **Votes and age.** It's only tested that a link is shown and ranked with the right votes and age:
+  its group's if it's a kept link, and otherwise its own.
+- **Sites.** The proofs go by the site that a link was saved with. Working that out from its address
+  is only tested.
+- **Trust.** The proofs trust the store's own code, and assume that this program wrote the data.
+  They don't rule out a request that panics or runs out of time.
+
+### One vote for each member
+- **Proved:** A link's saved count of its own votes is the number of members who vote for it. A
+  member changes only their own vote. A vote on an existing link is recorded, and a repeat changes
+  nothing. A submission that succeeds counts as its member's vote. For a group's votes, see Merges.
+- **Only tested:** That a valid submission or vote is accepted, also with races and crashes.
+
+### Spellings of one address are one link
+- **Proved:** A submission joins a link with the same tidied address if there is one, and never any
+  other. An old link matches both as it was tidied when it was saved, and as it's tidied today.
+- **Checked at each change:** No two links were saved in the same form.
+- **Only tested:** Tidying itself: which addresses count as the same, and what address readers get.
+  REVIEWS.md has cases that it gets wrong.
+
+### Age never raises a score
+- **Proved:** A score is exactly what the formula above gives. While a link's votes, moderation and
+  group stay the same, its score never rises.
+- **Only tested:** That ages keep up with the machine's clock, also after a disk failure.
+
+### A past page never changes
+- **Proved:** Saved history is never rewritten. Whatever anyone does later, a page or an explanation
+  for a past time stays the same, for a reader who hides the same sites. That includes its titles,
+  merges, numbers and reasons.
+- **Checked on every call:** No page is shown for a time at which a change could still be saved.
+- **Only tested:** That a request for such a time waits. That the past survives crashes, a full disk
+  and a clock that's set back. That pages from before merges or corrections existed are as the old
+  builds gave them.
+- **Not covered:** The proof is about one build. Past pages are worked out afresh, so a release that
+  changes the formula, the limits or the reasons' wording changes them too.
+
+### The page is fair
+- **Proved:** It's in order, has no link twice and no duplicate, and has at most 30 links, with at
+  most 3 from a site. It leaves a link out only if it's a duplicate, fully penalized, hidden, or
+  beaten to every place that it could take. An explanation gives the link's position on that page,
+  or a true cause for its absence, which for a duplicate is always `merged`.
+- **Only tested:** The wording of the reasons, and their counts of links that were passed. That a
+  flood of links doesn't use up a request's memory.
+
+### Hidden sites
+- **Proved:** A reader's page has no link from a site on their hidden list, or from a site directly
+  under a hidden `asn.au`, `gouv.fr` or `workers.dev`. A member changes only their own list, and it
+  makes no difference to anyone else's page or explanation.
+- **Only tested:** That hiding a host puts the right site on the list, and hides no other site's
+  links. That any link can be hidden by its host, even an old one that was saved under those three
+  names. That an explanation uses the reader's list, and that no other route reveals it to others.
+- **Not covered:** Whether the time that a reply takes reveals what someone hides.
+
+### Quotas
+- **Proved:** The routes that submit, vote, withdraw, hide and unhide charge a quota before they
+  save.
+- **Only tested:** That it's the caller's quota, and its size: 1,000 submissions, votes and
+  withdrawals a day, and 2,000 hides and unhides.
+
+### Moderation
+- **Proved:** Only a moderator changes a link's title or penalty, restarts its age, merges it or
+  undoes that. A link's own age restarts only at a second chance, and it gets at most one. Only the
+  admin appoints or dismisses a moderator.
+- **Only tested:** That a penalty, second chance, appointment or dismissal takes effect.
+
+### Merges
+- **Proved:** Neither a merge nor an undo changes any vote, or any link's own title, age, penalty or
+  second chance. A merge that succeeds is in force, and one that's refused or repeated changes
+  nothing. After an undo, the link is no duplicate. A withdrawal removes the member's votes from the
+  kept link and every duplicate that it lists. The functions that find a group's voters and its age
+  follow the rules under "Merging duplicates".
+- **Checked at each change:** A kept link and its duplicates name each other, and their saved votes
+  and age aren't out of date.
+- **Only tested:** That a group's saved count is the number of those voters. That an undo leaves
+  every explanation as it would have been without the merge. Which merges are refused and how, and
+  the order of `duplicates`.
+
+### Titles
+- **Proved:** A correction gives its link the new title, and leaves every other link's alone. It
+  changes no vote, and no link's address, submitter, age, penalty, second chance or group. One for
+  an unknown link, or to the title that the link has, changes nothing.
+- **Only tested:** That a correction leaves every position, score and reason as it would have been.
+  That a moderator's own vote, repeat submission, penalty or second chance leaves a title alone.
+  Which titles are refused, and each refusal's status.
 
 A page's proofs start at `page_for` in src/front.stet and in src/front_proofs.stet, and the rules about
 stored data at `check_rules` in src/ledger.stet.
