@@ -16,6 +16,10 @@ pub fn log_in(name: Str) -> TestClient {
     .with_login(anonymous().post("/login", "name={name}&password={name}+password", :form))
 }
 
+pub fn try_password(name: Str, password: Str) -> Reply {
+  anonymous().post("/login", json.object().put("name", name).put("password", password).finish())
+}
+
 pub fn submit(member: TestClient, url: Str, title: Str = "A title") -> Reply {
   member.post("/links", json.object().put("url", url).put("title", title).finish())
 }
