@@ -24,6 +24,8 @@
 10. A merge that's undone, with nothing between, leaves every link as it would have been without it.
 11. Correcting a title changes nothing else about any link: not its address, submitter, votes, age,
     penalty, group or position.
+12. Once I've started the server with a new admin password, nobody gets in by the old one, or by a
+    session that it opened. No start changes an ordinary member's password or role.
 
 ## Other rules
 **Addresses**
@@ -110,3 +112,6 @@
   changes nothing, and both counts start afresh after a restart.
 - A member may hide 1,000 sites.
 - Accounts can't be deleted.
+- An empty `ADMIN_NAME` or `ADMIN_PASSWORD` counts as unset, and the name's case doesn't matter.
+- A start with an admin's name and their present password ends none of their sessions, except for
+  the first such start on data from a build that couldn't change it. That one has to save, too.

@@ -38,6 +38,21 @@ lists the names that it answers to. Sign up, and use the token that comes back:
 | `PUT`, `DELETE /moderators/:name` | admin | Appoints or dismisses a moderator |
 | `GET /healthz` | anyone | Says that the server is up |
 
+## Changing the admin's password
+
+1. Stop the server.
+2. Start it with the same `ADMIN_NAME` and a new `ADMIN_PASSWORD`. From its first reply on, the old
+   password gets 401, and so does every session that it opened.
+3. Put the new password wherever the server's settings are kept, or remove both settings. A later
+   start with the old one would bring it back.
+4. If the old one leaked, log in and undo what was done with it. Moderators who were appointed with
+   it stay until they're dismissed. If there are several admins, each has a password of their own.
+
+The server refuses to start, and says why, if the password is under 8 characters or over 4,096 bytes,
+is a very common one, has a control character, or can't be saved because the disk is full. The old
+one is then still the admin's. Nothing changes if either setting is unset, or if the name is a
+member's or a moderator's. A name that nobody has adds another admin.
+
 ## Merging duplicates
 
 Tidying can't know that `youtu.be/abc` is `youtube.com/watch?v=abc`, so a moderator can merge one
@@ -65,7 +80,8 @@ Those would fill the page, and make each request for it take about 0.7 s for 100
 new ones don't age for a year. Only restoring a backup undoes that.
 
 **A build from before merges can't open data that this one has written.** Nor can one from before
-title corrections, once a title has been corrected. Going back takes a backup.
+title corrections, once a title has been corrected, or one that couldn't change the admin's password,
+once this one has started with `ADMIN_PASSWORD`. Going back takes a backup.
 
 ## Limits of tidying
 
@@ -164,6 +180,10 @@ The rules below share these gaps:
   undoes that. A link's own age restarts only at a second chance, and it gets at most one. Only the
   admin appoints or dismisses a moderator.
 - **Only tested:** That a penalty, second chance, appointment or dismissal takes effect.
+
+### The admin's password
+- **Only tested:** That a start with a new one withdraws the old one and its sessions, also with
+  crashes and a full disk, and changes nobody else's password, role or sessions.
 
 ### Merges
 - **Proved:** Neither a merge nor an undo changes any vote, or any link's own title, age, penalty or

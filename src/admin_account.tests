@@ -33,6 +33,7 @@ test "a start is refused if the admin's new password is too short or too long" {
     since = checkpoint()
     restart("admin", each("short", "seven 7", "a".repeat(4097)))
     expect not program_is_running() and since.was_logged("ADMIN_PASSWORD: it has to be 8 to 4096")
+    expect since.exit_codes() == [0, 2]  // The first is the server that was running.
 
     restart("", "")
     expect try_password("admin", "admin password").status() == 200
@@ -85,6 +86,7 @@ test "after any starts, an admin has the last password given for them, and other
     check_logins(edit accounts, [])
     for _ in 0..4 {
       (name, password) = (names[rng.below(names.size)], passwords[rng.below(passwords.size)])
+      since = checkpoint()
       restart(name, password)
 
       named = accounts.find_where(account => {
@@ -92,7 +94,7 @@ test "after any starts, an admin has the last password given for them, and other
       })
 
       is_refused = named is not none and password == "short"
-      expect program_is_running() == not is_refused
+      expect program_is_running() == not is_refused and since.exit_codes().has(2) == is_refused
       if is_refused { restart("", "") }
 
       for index, edit account in accounts {
@@ -136,6 +138,7 @@ test "on a full disk, a start serves with the same password, and is refused with
     since = checkpoint()
     restart("admin", "second password")
     expect not program_is_running() and since.was_logged("ADMIN_PASSWORD")
+    expect since.exit_codes() == [0, 1]
 
     set_disk_fault(:ok)
     start([])

@@ -12,6 +12,7 @@ import server/rate
 import server/saved_state
 import ./access
 import ./accounts
+import ./admin_account
 import ./front
 import ./hidden_sites
 import ./links
@@ -21,6 +22,7 @@ import ./timekeeper
 
 claim never uses private_rows.read_as except [access.sites_hidden_by]
 claim never uses members.set_role except [moderation.set_role, members.add_admin_from_env]
+claim never uses members.set_password except [admin_account.set_up]
 
 claim never uses saved_state.Database.write except [
   accounts.add_routes,
@@ -68,7 +70,7 @@ pub fn main() {
   // Check the settings first, since opening the data may upgrade it, and that can't be undone.
   http_config.validate(host)
   with saved_state.Store = database.open() {
-    members.add_admin_from_env("ADMIN_NAME", "ADMIN_PASSWORD", database, role: access.admin)
+    admin_account.set_up()
 
     // Up to four cores serve requests. They share what's provided above, and each has its own
     // copy of anything that's created inside this call.

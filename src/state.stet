@@ -9,6 +9,10 @@ pub data HiddenSites { sites: Set<Text> }
 pub type State {
   pub ledger: Ledger = Ledger.empty(),
   pub hidden_sites: store.Table<Text, Private<HiddenSites>> = store.Table(),  // by member
+
+  // By admin, a hash of the last ADMIN_PASSWORD that they were given. It's only for telling whether
+  // that has changed, since the library doesn't show the hash that logins go by.
+  pub admin_passwords: store.Table<Text, Text> = store.Table(),
 }
 
 pub State is store.Tables
@@ -19,7 +23,8 @@ pub State is saved_state.Stored {
   keeps_members = true
 
   fn rules(before: State, after: State, edit tx: Tx) {
-    State { ledger, hidden_sites } = after  // A new table won't compile until it's listed here.
+    // A new table won't compile until it's listed here.
+    State { ledger, hidden_sites, admin_passwords } = after
 
     ledger.check_rules(before.ledger, edit tx)
 
@@ -29,5 +34,9 @@ pub State is saved_state.Stored {
 
     kept_own_sites = tx.keeps_rule("a member can change only their own hidden sites", own_sites)
     proved require kept_own_sites
+
+    at_a_start = admin_passwords.all_changes(before.admin_passwords, (_, _, _) => tx.user_id == "")
+    kept_at_a_start = tx.keeps_rule("no caller can record an admin's password", at_a_start)
+    proved require kept_at_a_start
   }
 }

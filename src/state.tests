@@ -11,3 +11,10 @@ test "a member can change only their own hidden sites" {
   expect not ann_may_save("bo", each("ann", "bo"))
   expect not ann_may_save("ann", "bo")
 }
+
+test "not even an admin can record an admin's password" {
+  var after = State {}, tx = saved_state.fake_tx("admin", Moment.epoch(), role: 2)
+  after.admin_passwords.put("admin", "a hash")
+  saved_state.run_rules(State {}, after, edit tx)
+  expect tx.broken_rule is not none
+}
