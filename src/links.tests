@@ -78,6 +78,30 @@ test "noise in a fragment neither splits votes nor reaches readers" {
   })
 }
 
+test "tracking that's followed by &amp; leaves readers an address that works" {
+  with_server(() => {
+    (ann, url) = (sign_up("ann"), "https://www.youtube.com/watch?v=abc")
+    first = scene.submit(
+      ann,
+      "https://www.youtube.com/watch?utm_source=rss&amp;utm_medium=feed&amp;v=abc",
+    )
+    expect first.status() == 201 and first.text_at("url") == url
+
+    again = scene.submit(sign_up("bob"), url)
+    expect again.status() == 200 and again.int_at("votes") == 2
+
+    for (written, expected) in [
+      ("a?PHPSESSID=ab12&amp;topic=7.0", "a?topic=7.0"),
+      ("b#/t?utm_source=x&amp;id=7", "b#/t?id=7"),
+      ("c?utm_source=x&amp;id=7&amp;p=2", "c?id=7&amp;p=2"),
+      ("d?utm_source=x&amp=1", "d?amp=1"),
+    ] {
+      reply = scene.submit(ann, "https://f.example/{written}")
+      expect reply.status() == 201 and reply.text_at("url") == "https://f.example/{expected}"
+    }
+  })
+}
+
 test "readers get the first submission's fragment, even if it doesn't choose the page" {
   with_server(() => {
     url = "https://mega.nz/file/abc#KEYkey"
