@@ -139,6 +139,17 @@ test "two spellings have one identity exactly when they're of the same page" (se
   }
 }
 
+test "however tracking is set off, the address is what it would be without it" (seed: u32) {
+  var rng = random.new(seed)
+  for _ in 0..50 {
+    (plain, tracked) = spellings.params_with_tracking(edit rng)
+    for before in ["?", "#", "#/t?"] {
+      address = tidied("https://a.example/{before}{tracked}")
+      expect address.url == "https://a.example/{before}{plain}" and address == tidied(address.url)
+    }
+  }
+}
+
 const fragment_pieces: List<Text> = [
   "a", "KEY", "/", "!", "=", "&", ";", "#", ":", "+", "%3D", "%2f",
 ]

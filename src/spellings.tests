@@ -92,6 +92,37 @@ pub fn among_tracking(edit rng: Rng, text: Str) -> Text {
   parts.join("&")
 }
 
+// Returns some parameters, and the same ones with tracking before, between and after them. It sets
+// tracking off in every way that leaves no doubt about which separator came with it.
+pub fn params_with_tracking(edit rng: Rng) -> (Text, Text) {
+  separators: List<Text> = ["&", "&amp;", ";"]
+  var plain = "", tracked = ""
+  for index in 0..1 + rng.below(3) {
+    // After `&`, a bare `amp` could be the start of `&amp;`.
+    param = pick(edit rng, ["id=7", "amp=1", "q=amp", "camp", if index == 0 { "amp" } else { "v" }])
+    separator = if index == 0 { "" } else { pick(edit rng, separators) }
+    for _ in 0..rng.below(if index == 0 { 1 } else { 3 }) {
+      tracked += if separator == ";" { ";" } else { pick(edit rng, separators) }
+      tracked += "{pick(edit rng, tracking_names)}=x"
+    }
+
+    tracked += separator
+    for _ in 0..rng.below(3) {
+      tracked += "{pick(edit rng, tracking_names)}=x"
+      tracked += if index > 0 or param == "amp" { ";" } else { pick(edit rng, separators) }
+    }
+
+    plain += separator + param
+    tracked += param
+  }
+
+  for _ in 0..rng.below(3) {
+    tracked += "{pick(edit rng, separators)}{pick(edit rng, tracking_names)}=x"
+  }
+
+  (plain, tracked)
+}
+
 // What a browser adds to a link to some words on a page.
 pub fn any_directive(edit rng: Rng) -> Text {
   pick(edit rng, ["", "", ":~:", ":~:text=a/b&text=c?d=e:~:f"])
