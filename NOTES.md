@@ -9,7 +9,8 @@
 1. I count for at most one vote on a link, however often and under whatever spelling I submit it or
    vote for it. I count once in a group, however many of its links I voted for.
 2. Spellings of one address are one link, and tidying never merges two different pages, even if only
-   their fragments choose them. Tracking in a fragment neither splits votes nor reaches readers.
+   their fragments choose them. Tracking that's set off as below changes neither which link an
+   address is, nor which page readers reach, and doesn't reach them, even in a fragment.
 3. A link's score never rises just because time has passed.
 4. A past front page or its explanation never changes, whatever anyone does later, and however
    addresses or sites come to be told apart. It shows the merges and titles of its own time.
@@ -45,6 +46,9 @@
 - A parameter such as `ref` or `si` is kept, since it's only tracking on some sites.
 - A tracking parameter may be set off by `;` or `&amp;` as well as `&`, so `?PHPSESSID=x;topic=7` and
   `?topic=7;PHPSESSID=x` are `?topic=7`. In a path, only `;jsessionid=` is a session parameter.
+- The first parameter that's left loses any `&amp;` before it, and the others keep theirs. So
+  `?utm_id=x&amp;v=1&amp;p=2` is `?v=1&amp;p=2`. A real parameter named `amp` stays. So a link
+  that was saved as `?amp;v=1` is another link than `?v=1`, until a moderator merges it.
 - No address is ever fetched, so a redirect or a shortened address is a link of its own, until a
   moderator merges it.
 - A link keeps the first submission's address less the noise, and the site that it was saved with.

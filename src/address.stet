@@ -101,8 +101,29 @@ fn is_tracking(param: Str) -> Bool {
 
 // The result begins with `?`, unless nothing is left.
 fn tidy_query(query: Str?) -> Text {
-  params = (query else "").split('&').filter_map(param => without_tracking(param))
-  if params.is_empty() { "" } else { "?{params.join("&")}" }
+  params = tidy_params(query else "", without_tracking) else return ""
+  "?{params}"
+}
+
+// Returns none if no parameter is left. An address that was copied from HTML has `&amp;` for `&`,
+// so each one keeps the separator that was before it, unless it's now the first.
+fn tidy_params(params: Str, tidy_param: fn(Str) -> Text?) -> Text? {
+  decreases params.size
+
+  var kept = List<Text>()
+  for index, piece in params.split('&') {
+    escape = if index > 0 and piece.starts_with("amp;") { "amp;" } else { "" }
+    param = tidy_param(piece.trim_prefix(escape)) else continue
+    kept.push(if kept.is_empty() { param } else { "{escape}{param}" })
+  }
+
+  if kept.is_empty() { return none }
+
+  // What went may have been between an `&` and an `amp;`, which now make a separator.
+  left = kept.join("&")
+
+  // allow(deep-input): a second pass makes no new separator, so a third finds nothing to remove.
+  if left.size < params.size { tidy_params(left, tidy_param) } else { left }
 }
 
 // Returns none if nothing is left. Some forums separate parameters with `;`, as in
@@ -110,9 +131,6 @@ fn tidy_query(query: Str?) -> Text {
 fn without_tracking(param: Str) -> Text? {
   var kept = List<Str>()
   for part in param.split(';') {
-    // An address that was copied from HTML has `&amp;` for `&`.
-    if is_tracking(part) and kept == ["amp"] { kept.clear() }
-
     // A word with no `=` may be the rest of a value, as in `?q=a;utm_source`.
     if not is_tracking(part) or not (kept.is_empty() or part.has('=')) { kept.push(part) }
   }
@@ -133,7 +151,7 @@ fn repaired_fragment(written: Str) -> Text {
 // with `#`, unless nothing is left.
 fn tidy_fragment(fragment: Str) -> Text {
   (written_head, query) = fragment.cut_text(":~:").0.cut('?')
-  head = written_head.split('&').filter_map(part => tidy_fragment_part(part)).join("&")
+  head = tidy_params(written_head, tidy_fragment_part) else ""
 
   // A final `?` is an empty query in a route, but belongs to a heading such as `#Why_kites?`.
   is_question = query == "" and head.first_bytes(1) is not "" | "/" | "!"

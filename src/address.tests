@@ -217,6 +217,10 @@ test "tracking is stripped after a semicolon, and from a fragment that chooses t
     ("?board=1;PHPSESSID=ab;topic=7", "?board=1;topic=7"),
     ("?utm_source=mail&amp;utm_medium=rss", ""),
     ("?amp&v=1&amp;utm_medium=rss", "?amp&v=1"),
+    ("?amp;utm_medium=rss", "?amp"),
+    ("?v=1&utm_medium=rss&amp;", "?v=1"),
+    ("?v=1&utm_medium=rss&amp;p=2", "?v=1&amp;p=2"),
+    ("?v=1&utm_medium=rss;amp;utm_id", "?v=1"),
     ("#/kites/2?utm_source=mail", "#/kites/2"),
     ("#!/kites?fbclid=x&id=2", "#!/kites?id=2"),
     ("#/?utm_source=mail", ""),
