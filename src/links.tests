@@ -102,6 +102,25 @@ test "tracking that's followed by &amp; leaves readers an address that works" {
   })
 }
 
+test "a second # ends a tracking parameter, and what follows still chooses the page" {
+  with_server(() => {
+    (ann, bob, guide) = (sign_up("ann"), sign_up("bob"), "https://docs.example/#/guide")
+    install = scene.submit(ann, "{guide}?utm_source=mail#install")
+    expect install.status() == 201 and install.text_at("url") == "{guide}#install"
+    upgrade = scene.submit(bob, "{guide}?utm_source=mail#upgrade")
+    expect upgrade.status() == 201 and upgrade.text_at("url") == "{guide}#upgrade"
+
+    again = scene.submit(sign_up("cyd"), "{guide}#install#xtor=RSS-1")
+    expect again.status() == 200 and again.text_at("id") == install.text_at("id")
+    expect again.int_at("votes") == 2
+
+    for page in [1, 2] {
+      reply = scene.submit(ann, "https://app.example/#utm_source=x#/p/{page}")
+      expect reply.status() == 201 and reply.text_at("url") == "https://app.example/#/p/{page}"
+    }
+  })
+}
+
 test "readers get the first submission's fragment, even if it doesn't choose the page" {
   with_server(() => {
     url = "https://mega.nz/file/abc#KEYkey"

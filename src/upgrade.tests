@@ -1,5 +1,5 @@
 // Runs the server on older data: links that were saved when all of asn.au, gouv.fr or workers.dev
-// was one site, and stores from before links could be merged or their titles corrected.
+// was one site, and stores that earlier builds wrote.
 import json
 import server/rules
 import server/saved_state
@@ -159,5 +159,23 @@ test "titles that were saved before corrections existed can be corrected, but no
       expect anonymous().get("/links").json_at("links.{i}")
         == saved.json_at("links.{i}").replace(typo, title)
     }
+  })
+}
+
+// The last build in which a second # ended no parameter wrote these. It also left half of `&amp;`.
+const store_before_second_hash: [(Str, [u8])] = embed "../test/before_second_hash/data/"
+const replies_before_second_hash: Str = embed "../test/before_second_hash/replies.txt"
+
+test "a link that was saved with a second # keeps its address, and takes repeats in any order" {
+  with_old_store(store_before_second_hash, replies_before_second_hash, () => {
+    (bob, saved) = (sign_up("bob"), anonymous().get("/links"))
+    expect saved.text_at("links.0.url") == "https://www.youtube.com/watch?amp;v=abc"
+    expect saved.text_at("links.1.url") == "https://docs.example/#/a?y=2&x=1#s"
+
+    again = scene.submit(bob, "https://docs.example/#/a?x=1&y=2#s")
+    expect again.status() == 200 and again.text_at("id") == saved.text_at("links.1.id")
+    expect again.int_at("votes") == 2
+    expect scene.submit(bob, "https://docs.example/#/a?x=1&y=2#t").status() == 201
+    expect scene.submit(bob, "https://www.youtube.com/watch?v=abc").status() == 201
   })
 }
