@@ -143,9 +143,12 @@ test "however tracking is set off, the address is what it would be without it" (
   var rng = random.new(seed)
   for _ in 0..50 {
     (plain, tracked) = spellings.params_with_tracking(edit rng)
-    for before in ["?", "#", "#/t?"] {
-      address = tidied("https://a.example/{before}{tracked}")
-      expect address.url == "https://a.example/{before}{plain}" and address == tidied(address.url)
+    for before in ["?", "#", "#/t?", "#/t#", "#/t?x=1#s?"] {
+      for after in ["", "#s"] {
+        address = tidied("https://a.example/{before}{tracked}{after}")
+        expect address.url == "https://a.example/{before}{plain}{after}"
+        expect address == tidied(address.url)
+      }
     }
   }
 }

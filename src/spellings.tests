@@ -11,6 +11,7 @@ pub data Page {
   route: Text,                 // how a fragment that chooses the page begins, if there is one
   route_segments: List<Text>,
   route_params: List<(Text, Text)>,
+  sections: List<(Text, List<(Text, Text)>)>,  // what follows each further `#`, and its parameters
 }
 
 // These are written out again, so that an edit to the program's lists fails a test.
@@ -51,6 +52,10 @@ pub fn any_page(edit rng: Rng) -> Page {
       _ => pick(edit rng, words),
     ),
     route_params: any_params(edit rng, if route.is_empty() { 0 } else { 2 }),
+    sections: List.filled_by(
+      if route.is_empty() { 0 } else { rng.below(3) },
+      _ => (pick(edit rng, ["s", "t", "/p/1"]), any_params(edit rng, 2)),
+    ),
   }
 }
 
@@ -79,7 +84,13 @@ fn any_fragment(edit rng: Rng, page: Page) -> Text {
     path += pick(edit rng, ["/", "/", "%2F", "%2f"]) + escaped(edit rng, segment, "%20")
   }
 
-  "#{among_tracking(edit rng, path)}{any_query(edit rng, page.route_params)}{any_directive(edit rng)}"
+  var sections: List<Text> = ([(path, page.route_params)] + page.sections)
+    .map(((head, params)) => among_tracking(edit rng, head) + any_query(edit rng, params))
+  for _ in 0..rng.below(2) {
+    sections.insert(rng.below(sections.size + 1), any_tracking(edit rng))
+  }
+
+  "#{sections.join("#")}{any_directive(edit rng)}"
 }
 
 // Puts tracking parameters before, between or after the parts that `&` separates.
