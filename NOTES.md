@@ -39,10 +39,12 @@
 - A fragment loses `:~:` with all that follows, and tracking or session parameters that begin it,
   follow `&`, or are in its own `?` part, which is tidied as a query is. A tracking name goes even
   with no value, but a path such as `#utm_zones/33` stays. A bare `#`, `#/` or `#!` goes.
+- A further `#` ends a parameter, and what follows it is tidied as a fragment is. If all between
+  two `#`s is tracking, or all after the last, it goes with one `#`: `#utm_id=x#/p/1` is `#/p/1`.
 - What's left chooses the page if it begins with `!`, or has `=` or `/`, unescaped. Percent escapes
   make no difference between two such fragments. Either way, readers get what's left.
-- In a fragment's own `?` part, an escaped `&`, `=`, `+` or `?` does make a difference, as in a
-  query.
+- In a fragment's own `?` part, an escaped `&`, `=`, `+`, `?` or `#` does make a difference, as in
+  a query.
 - A parameter such as `ref` or `si` is kept, since it's only tracking on some sites.
 - A tracking parameter may be set off by `;` or `&amp;` as well as `&`, so `?PHPSESSID=x;topic=7` and
   `?topic=7;PHPSESSID=x` are `?topic=7`. In a path, only `;jsessionid=` is a session parameter.

@@ -150,13 +150,21 @@ fn repaired_fragment(written: Str) -> Text {
 // Strips tracking, and the `:~:` part by which a browser points at some words. The result begins
 // with `#`, unless nothing is left.
 fn tidy_fragment(fragment: Str) -> Text {
-  (written_head, query) = fragment.cut_text(":~:").0.cut('?')
-  head = tidy_params(written_head, tidy_fragment_part) else ""
+  left =
+    fragment.cut_text(":~:").0.split('#').filter_map(section => tidy_section(section)).join("#")
+  if left is "" | "/" | "!" { "" } else { "#{left}" }
+}
+
+// A section is what follows one `#`, up to the next. Returns none if it was all tracking.
+fn tidy_section(section: Str) -> Text? {
+  (written_head, query) = section.cut('?')
+  params = tidy_query(query)
+  head = tidy_params(written_head, tidy_fragment_part)
+    else return if params.is_empty() { none } else { params }
 
   // A final `?` is an empty query in a route, but belongs to a heading such as `#Why_kites?`.
   is_question = query == "" and head.first_bytes(1) is not "" | "/" | "!"
-  left = if is_question { "{head}?" } else { "{head}{tidy_query(query)}" }
-  if left is "" | "/" | "!" { "" } else { "#{left}" }
+  if is_question { "{head}?" } else { "{head}{params}" }
 }
 
 // Neither an empty part nor a path, as in `#utm_zones/33`, is a parameter.
@@ -169,8 +177,14 @@ fn tidy_fragment_part(part: Str) -> Text? {
 fn fragment_identity(fragment: Str) -> Text {
   if not (fragment.starts_with("#!") or fragment.has('=') or fragment.has('/')) { return "" }
 
-  (head, query) = fragment.trim_prefix("#").cut('?')
-  "#{respell(head, plus_is_space: false).replace("%2F", "/")}?{query_identity(query else "")}"
+  // Where it ends no parameter, a further `#` is the same as its escape.
+  sections = fragment.trim_prefix("#").split('#').map(section => section_identity(section))
+  "#{sections.join("#").replace("?#", "%23")}"
+}
+
+fn section_identity(section: Str) -> Text {
+  (head, query) = section.cut('?')
+  "{respell(head, plus_is_space: false).replace("%2F", "/")}?{query_identity(query else "")}"
 }
 
 fn path_identity(path: Str) -> Text {

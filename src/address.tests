@@ -54,7 +54,8 @@ test "different pages have different identities" {
     "example.com/?a=1&a=2", "example.com/?a=2&a=1", "example.com/?q=c++", "example.com/?q=c%2B%2B",
     "example.com/?ref=main", "example.com/?q=utm_source", "example.com/?q=%FF",
     "example.com/?q=%FE", "example.com/?q=%", "example.com/#/a", "example.com/#/b",
-    "example.com/#!a",
+    "example.com/#!a", "example.com/#/a#s", "example.com/#/a#t", "example.com/#/a?x=1#s",
+    "example.com/#/a?x=1#t", "example.com/#/a#s?x=1",
   ]
 
   expect Set.of(pages.map(page => tidied("https://{page}").identity)).size == pages.size
@@ -185,6 +186,8 @@ test "an escaped separator makes a difference only in a fragment's own query" {
     ("#map=17/51.5&layer=a", "#map=17%2f51.5%26layer%3Da", true),
     ("#/find?q=a&b=c", "#/find?q=a%26b=c", false),
     ("#/find?q=c++", "#/find?q=c%2B%2B", false),
+    ("#/guide#install", "#/guide%23install", true),
+    ("#/find?q=c#top", "#/find?q=c%23top", false),
   ] {
     (first, second) = (tidied("https://a.example/{one}"), tidied("https://a.example/{other}"))
     expect (first.identity == second.identity) == is_same
@@ -193,6 +196,8 @@ test "an escaped separator makes a difference only in a fragment's own query" {
 
 test "a route has the identity that stored links were saved with" {
   expect tidied("https://a.example/#!/kites/2?b=1").identity == "a.example?#%21/kites/2?b=1"
+  expect tidied("https://a.example/#/guide#install?b=1").identity
+    == "a.example?#/guide%23install?b=1"
 }
 
 fn chooses_the_page(name: Str) -> Bool {

@@ -84,8 +84,9 @@ fn any_fragment(edit rng: Rng, page: Page) -> Text {
     path += pick(edit rng, ["/", "/", "%2F", "%2f"]) + escaped(edit rng, segment, "%20")
   }
 
-  var sections: List<Text> = ([(path, page.route_params)] + page.sections)
-    .map(((head, params)) => among_tracking(edit rng, head) + any_query(edit rng, params))
+  var sections: List<Text> = ([(path, page.route_params)] + page.sections).map(
+    ((head, params)) => among_tracking(edit rng, head) + any_query(edit rng, params)
+  )
   for _ in 0..rng.below(2) {
     sections.insert(rng.below(sections.size + 1), any_tracking(edit rng))
   }
