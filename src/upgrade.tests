@@ -179,3 +179,33 @@ test "a link that was saved with a second # keeps its address, and takes repeats
     expect scene.submit(bob, "https://www.youtube.com/watch?v=abc").status() == 201
   })
 }
+
+// The first build wrote these. Ann submitted english.www.gov.cn/a, and the admin hid that host.
+const first_store: [(Str, [u8])] = embed "../test/first_build/data/"
+const first_replies: Str = embed "../test/first_build/replies.txt"
+
+test "a host under www.gov.cn can be hidden and unhidden, whichever build saved the link or hide" {
+  with_old_store(first_store, first_replies, () => {
+    (admin, cyd) = (scene.log_in("admin"), sign_up("cyd"))
+    a = anonymous().get("/links").text_at("links.0.id")
+    (b, c) = (add_link(cyd, "https://english.www.gov.cn/b"), add_link(cyd, "https://moe.gov.cn/c"))
+    expect cyd.put("/hidden-sites/english.www.gov.cn", "").status() == 204
+    expect ids_on(anonymous().get("/front")) == [c, b, a]
+
+    for (reader, listed, name) in [
+      (admin, "www.gov.cn", "www.gov.cn"),
+      (cyd, "gov.cn", "english.www.gov.cn"),
+    ] {
+      expect ids_on(reader.get("/front")) == [c]
+      for id in [a, b] {
+        expect reader.get("/front/{id}").contains("You hide {listed}.")
+      }
+
+      expect reader.delete("/hidden-sites/{name}").status() == 204
+      expect reader.get("/hidden-sites").json_at("sites") == "[]"
+      expect ids_on(reader.get("/front")) == [c, b, a]
+    }
+
+    expect anonymous().get("/links/{a}").text_at("site") == "www.gov.cn"
+  })
+}

@@ -1,0 +1,2 @@
+
+4023072293 6189 10 2 3995
