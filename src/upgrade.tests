@@ -1,26 +1,43 @@
-// Runs the server on older data: links that were saved when all of asn.au, gouv.fr or workers.dev
-// was one site, and stores that earlier builds wrote.
+// Runs the server on older data: links and hides with the sites that the first build gave them, and
+// stores that earlier builds wrote.
 import json
+import server/members
+import server/private_rows { Private }
 import server/rules
 import server/saved_state
-import server/scenarios { anonymous, wait }
+import server/scenarios { TestClient, anonymous, wait }
 import ./address { Address }
 import ./ledger { Submission }
 import ./main
 import ./scene { add_link, ids_on, sign_up }
-import ./state { database }
+import ./state { database, HiddenSites }
 
 with scenarios
 
 const old_sites: List<Text> = ["asn.au", "gouv.fr", "workers.dev"]
 
+const shared_from_the_first: List<Text> = ["gov.cn", "gov.uk", "co.uk", "github.io", "substack.com"]
+
+// To the first build, each of `old_sites` was one site, and `www.` could be an owner's name.
+fn first_site(host: Str) -> Text {
+  labels = host.trim_prefix("www.").split('.').list()
+  suffix = labels.last_items(2).join(".")
+  if shared_from_the_first.has(suffix) { labels.last_items(3).join(".") } else { suffix }
+}
+
 // Saves a link from each host in OLD_HOSTS with the site that it used to get, and its host for an
-// id.
+// id. It also adds Dee, a moderator who hid those hosts then.
 fn save_old_links() {
+  hosts = Env.get("OLD_HOSTS") else panic("the scene sets it")
   with saved_state.Store = database.open() {
-    for host in (Env.get("OLD_HOSTS") else panic("the scene sets it")).words() {
+    members.add_admin_from_env_with("OLD_NAME", "OLD_PASSWORD", database, (draft, dee) => {
+      sites = Set.of(hosts.words().map(host => first_site(host)))
+      draft.state.hidden_sites.put(dee.id, Private(dee.id, HiddenSites { sites }))
+    })
+
+    for host in hosts.words() {
       tidied = address.tidy("https://{host}:8443/old") else panic("it's a valid address")
-      saved = Address { ..tidied, site: host.split('.').list().last_items(2).join(".") }
+      saved = Address { ..tidied, site: first_site(host) }
       submission = Submission { address: saved, title: "Old", member_name: "cy" }
       _ = database.change(
         rules.no_caller(),
@@ -38,7 +55,39 @@ fn main_with_old_links() -> u8 {
 }
 
 fn with_old_links(hosts: Str, scene: fn()) {
-  scenarios.run(main_with_old_links, settings: ["OLD_HOSTS={hosts}"], scene)
+  scenarios.run(
+    main_with_old_links,
+    settings: ["OLD_HOSTS={hosts}", "OLD_NAME=dee", "OLD_PASSWORD=dee password"],
+    scene,
+  )
+}
+
+test "any hide of a host hides its old and new links, and any name on a list can be unhidden" {
+  suffix = each(shared_from_the_first + old_sites + ["example.com"])
+  host = each("", "www.", "www.www.", "a.www.", "www.a.www.", "kites.", "www.kites.") + suffix
+  with_old_links(host, () => {
+    (ann, dee) = (sign_up("ann"), scene.log_in("dee"))
+    new = add_link(ann, "https://{host}/new")
+
+    // This is another owner's, and under the same name unless that was one site.
+    is_shared = shared_from_the_first.has(suffix)
+    other = add_link(ann, if is_shared { "https://chess.{suffix}/" } else { "https://chess.org/" })
+
+    // Dee's hide is the old one. Ann hides the host today, and then the old link's site.
+    hides: List<(TestClient, Text?)> = [(dee, none), (ann, host), (ann, first_site(host))]
+    for (reader, name) in hides {
+      if name is some(hidden) {
+        expect reader.put("/hidden-sites/{hidden}", "").status() == 204
+      }
+
+      expect ids_on(reader.get("/front")) == [other]
+
+      listed = reader.get("/hidden-sites").text_at("sites.0")
+      expect reader.delete("/hidden-sites/{listed}").status() == 204
+      expect reader.get("/hidden-sites").json_at("sites") == "[]"
+      expect ids_on(reader.get("/front")) == [other, new, host]
+    }
+  })
 }
 
 test "a stored link keeps its site, and whoever hid that site sees nothing under it" {
