@@ -16,7 +16,8 @@
    addresses or sites come to be told apart. It shows the merges and titles of its own time.
 5. No site has more than its share of a front page.
 6. I never see a site that I've hidden on my front page, and nobody else can see or change what I
-   hide. Nothing that I hid comes back when a site is split.
+   hide. Nothing that I hid comes back when a site is split or renamed. I can hide any link by its
+   host, and unhide anything on my list.
 7. Only a moderator can penalize a link, give it a second chance, merge it, undo a merge or change
    its title.
 8. A link gets at most one second chance, and nothing else makes its own age start again. A group
@@ -66,6 +67,9 @@
 - A link that was saved with the site asn.au, gouv.fr or workers.dev keeps it, and counts against that
   site's three places. Hiding its host hides it too, and not other owners' links.
 - Hiding one of those three hides all that's under it, until that very name is unhidden.
+- An old link or hide may have a site such as www.gov.uk, which is gov.uk today. Such a link keeps
+  that site and its three places. For hiding, the two names are one site, on past pages too: either
+  hides the links of both, and unhiding takes both off the list.
 
 **Merges**
 - The moderator judges what's the same page, and which link to keep. A kept link and its duplicates

@@ -31,8 +31,12 @@ pub fn tidy(written: Str) -> Address? {
 
 fn site_of_name(host: Str) -> Text { without_www(site.of_name(host)) }
 
-// Where a site has been split, this is the site that a link would have if it had been saved on the
-// other side of the split. Hiding either hides the link.
+// Today's name for a saved site. The first build took `www.` under a shared name for a site of its
+// own, so old links and hides may have one such as www.gov.uk.
+pub fn site_today(saved_site: Str) -> Str { without_www(saved_site) }
+
+// Where a site has been split or renamed, this is its name on the other side of that change. Hiding
+// either hides the link.
 pub fn other_site(tidy_url: Str, saved_site: Str) -> Text? {
   // Whoever hid one of these three sees nothing from the sites under it.
   claim if saved_site.cut('.').1 is some(parent)
@@ -40,11 +44,15 @@ pub fn other_site(tidy_url: Str, saved_site: Str) -> Text? {
     result == parent
   }
 
-  if not site.was_split(saved_site) { return site.split_from(saved_site) }
+  if site.split_from(saved_site) is some(whole) { return whole }
+  if site.was_split(saved_site) {
+    // A page asks this of every link, so it doesn't tidy the whole address again.
+    host_and_port = try tidy_url.split('/').get(2)
+    return site_of_name(host_and_port.cut(':').0)
+  }
 
-  // A page asks this of every link, so it doesn't tidy the whole address again.
-  host_and_port = try tidy_url.split('/').get(2)
-  site_of_name(host_and_port.cut(':').0)
+  if site.is_shared(saved_site) { return "www.{saved_site}" }
+  if site_today(saved_site) != saved_site { site_today(saved_site) } else { none }
 }
 
 // DNS has no longer name.

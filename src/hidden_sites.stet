@@ -46,7 +46,7 @@ fn unhide(caller: SignedIn<Text>, request: Request, host: Str) -> Response {
   rate.enforce(daily_quota, caller.id)
   database.write(request, caller, (state, tx) => {
     var sites = access.sites_hidden_by(state, tx.user_id)
-    sites.retain(hidden => hidden != site)
+    sites.retain(hidden => address.site_today(hidden) != site)
     save(edit state, tx, sites)
   })
 }

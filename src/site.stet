@@ -26,16 +26,19 @@ pub fn split_from(site: Str) -> Str? {
   if was_split(parent) { parent } else { none }
 }
 
+// Whether each name directly under this one has an owner of its own.
+pub fn is_shared(suffix: Str) -> Bool {
+  (second_level, rest) = suffix.cut('.')
+  shared_hosts.has(suffix)
+    or was_split(suffix)
+    or (rest?.size == 2 and country_registries.has(second_level))
+}
+
 // `name` is a host name in lowercase, and not an IP address.
 pub fn of_name(name: Str) -> Text {
   labels = name.split('.').list()
-  [second_level, top_level] = labels.last_items(2) else return name
-  suffix = "{second_level}.{top_level}"
-  is_shared = shared_hosts.has(suffix)
-    or was_split(suffix)
-    or (top_level.size == 2 and country_registries.has(second_level))
-
-  labels.last_items(if is_shared { 3 } else { 2 }).join(".")
+  suffix = labels.last_items(2).join(".")
+  if is_shared(suffix) { labels.last_items(3).join(".") } else { suffix }
 }
 
 test "a host's site is the name that its owner registered" {
