@@ -36,8 +36,8 @@ fn save_old_links() {
     })
 
     for host in hosts.words() {
-      tidied = address.tidy("https://{host}:8443/old") else panic("it's a valid address")
-      saved = Address { ..tidied, site: first_site(host) }
+      (url, identity) = ("https://{host}:8443/old", "{host.trim_prefix("www.")}:8443/old?")
+      saved = Address { url, identity, site: first_site(host) }
       submission = Submission { address: saved, title: "Old", member_name: "cy" }
       _ = database.change(
         rules.no_caller(),
@@ -87,6 +87,22 @@ test "any hide of a host hides its old and new links, and any name on a list can
       expect reader.get("/hidden-sites").json_at("sites") == "[]"
       expect ids_on(reader.get("/front")) == [other, new, host]
     }
+  })
+}
+
+test "an old link can be hidden by its host, even one that's too long to be accepted today" {
+  long = "a".repeat(each(250, 2000))
+  host =
+    each("", "www.", "{long[..9]}.") + long + each(".com", ".example.com", ".gov.uk", ".asn.au")
+  with_old_links(host, () => {
+    ann = sign_up("ann")
+    expect ann.put("/hidden-sites/b{long}.org", "").status() == 400
+    expect ann.put("/hidden-sites/{host.upper_ascii()}", "").status() == 204
+    expect ids_on(ann.get("/front")).is_empty()
+
+    listed = ann.get("/hidden-sites").text_at("sites.0")
+    expect ann.delete("/hidden-sites/{listed}").status() == 204
+    expect ids_on(ann.get("/front")) == [host]
   })
 }
 
