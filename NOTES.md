@@ -32,7 +32,8 @@
 ## Other rules
 **Addresses**
 - An address is http or https, of at most 2,048 bytes, with no user name. A host has at most 253
-  bytes, and one that isn't ASCII has to be sent in its `xn--` form.
+  bytes, and one that isn't ASCII has to be sent in its `xn--` form. A longer host can be hidden
+  only if its site has an old link with such a host.
 - These don't make an address different: http or https, `www.`, the host's case or final dot, the
   usual port, `.` and `..` segments, a final slash, `index.html` or `index.htm`, percent escapes,
   the order of differently named parameters, `?a` for `?a=`, the tracking and session parameters

@@ -29,7 +29,7 @@ pub fn tidy(written: Str) -> Address? {
   }
 }
 
-fn site_of_name(host: Str) -> Text { without_www(site.of_name(host)) }
+pub fn site_of_name(host: Str) -> Text { without_www(site.of_name(host)) }
 
 // Today's name for a saved site. The first build took `www.` under a shared name for a site of its
 // own, so old links and hides may have one such as www.gov.uk.
@@ -45,18 +45,23 @@ pub fn other_site(tidy_url: Str, saved_site: Str) -> Text? {
   }
 
   if site.split_from(saved_site) is some(whole) { return whole }
-  if site.was_split(saved_site) {
-    // A page asks this of every link, so it doesn't tidy the whole address again.
-    host_and_port = try tidy_url.split('/').get(2)
-    return site_of_name(host_and_port.cut(':').0)
-  }
-
+  if site.was_split(saved_site) { return site_of_name(try saved_host(tidy_url)) }
   if site.is_shared(saved_site) { return "www.{saved_site}" }
   if site_today(saved_site) != saved_site { site_today(saved_site) } else { none }
 }
 
+// This is only for a host that's a name. A page may ask it of every link, so it doesn't tidy the
+// whole address again.
+fn saved_host(tidy_url: Str) -> Str? { (try tidy_url.split('/').get(2)).cut(':').0 }
+
 // DNS has no longer name.
 const max_host_size = 253
+
+// The first build accepted longer hosts. If a saved address has one, this is its site today.
+pub fn overlong_host_site(tidy_url: Str) -> Text? {
+  host = try saved_host(tidy_url)
+  if host.size > max_host_size { site_of_name(host) } else { none }
+}
 
 fn tidy_host(parts: url.Parts) -> Text? {
   host = try parts.normalized_host()

@@ -53,7 +53,12 @@ fn unhide(caller: SignedIn<Text>, request: Request, host: Str) -> Response {
 
 // This goes by the same rules as a link's address, so that any spelling of a host hides its links.
 fn site_of(host: Str) -> Text {
-  address.tidy("https://{host}")?.site else fail error.bad_request("that isn't a host's name")
+  if address.tidy("https://{host}") is some(tidied) { return tidied.site }
+
+  // An old link may have a host that's refused today.
+  site = address.site_of_name(host.lower_ascii())
+  if database.state().ledger.has_overlong_host(site) { return site }
+  fail error.bad_request("that isn't a host's name")
 }
 
 fn save(edit state: State, tx: Tx, take sites: Set<Text>) -> Response {

@@ -26,7 +26,11 @@ fn Link.other_site(self) -> Text? { address.other_site(@address.url, @address.si
 
 // The indexes are built at each start. Several links may have the same key in `retidied`, if they
 // were taken for different pages when they were saved.
-data LinkIndexes { identity: store.Index<Text>, retidied: store.Index<Text> }
+data LinkIndexes {
+  identity: store.Index<Text>,
+  retidied: store.Index<Text>,
+  overlong_host_site: store.Index<Text>,
+}
 
 LinkIndexes is store.Indexes<Text, Link> {
   fn add_keys(edit self, _id: Text, link: Link) {
@@ -34,6 +38,8 @@ LinkIndexes is store.Indexes<Text, Link> {
     if link.identity_today() is some(today) and today != link.address.identity {
       @retidied.add(today)
     }
+
+    if address.overlong_host_site(link.address.url) is some(site) { @overlong_host_site.add(site) }
   }
 }
 
@@ -62,6 +68,10 @@ pub Ledger is store.Tables
 pub fn Ledger.empty() -> Ledger { Ledger {} }
 
 pub fn Ledger.link(self, id: Str) -> Link? { @links.get(id) }
+
+pub fn Ledger.has_overlong_host(self, site: Str) -> Bool {
+  @links.count_by(it => it.overlong_host_site, site) > 0
+}
 
 // Ids sort in the order that they were made.
 pub fn Ledger.newest_ids(self, cursor: Str, limit: Int) -> store.Page<Text> {
