@@ -3,10 +3,11 @@ import tasks
 import time
 import server/saved_state
 import server/scenarios {
-  Reply, anonymous, day, hour, move_clock, power_loss, set_disk_fault, start, wait,
+  Reply, anonymous, day, hour, move_clock, power_loss, send_sigterm, set_disk_fault, start, wait,
 }
 import ./address
 import ./ledger { Submission }
+import ./main
 import ./model { Account, Action, Event }
 import ./scene { add_link, ids_on, sign_up, vote, with_server }
 
@@ -72,6 +73,42 @@ test "links age while nobody writes" {
     _ = add_link(sign_up("ann"), "https://kites.example")
     wait(day + 5s)
     expect anonymous().get("/front").int_at("entries.0.link.score") == 2500
+  })
+}
+
+fn is_current(page: Reply) -> Bool { 0s <= Clock.now() - time_of(page) <= 1s }
+
+// Starts the server, and asks as soon as it listens. The disk is slow, so that the request comes
+// before anything that's saved in the background.
+fn first_reply(path: Str) -> Reply {
+  set_disk_fault(:slow(50ms))
+  start([])
+  var reply = anonymous().get(path)
+  for _ in 0..1000 {
+    if reply.end is not :refused { break }
+    wait(5ms)
+    reply = anonymous().get(path)
+  }
+
+  set_disk_fault(:ok)
+  reply
+}
+
+test "the first page of a new store is current" {
+  scenarios.run(main.main, autostart: false, () => { expect is_current(first_reply("/front")) })
+}
+
+test "the first page or explanation after three days' outage is current" {
+  with_server(() => {
+    id = add_link(sign_up("ann"), "https://kites.example")
+    send_sigterm()
+    wait(day * 3 + 10s)
+
+    (path, link) = each(("/front", "entries.0.link"), ("/front/{id}", "link"))
+    first = first_reply(path)
+    expect is_current(first)
+    expect first.int_at("{link}.age_minutes") == 4320 and first.int_at("{link}.score") == 625
+    expect anonymous().get("{path}?at={first.text_at("at")}").body == first.body
   })
 }
 
