@@ -112,6 +112,47 @@ test "the first page or explanation after three days' outage is current" {
   })
 }
 
+type OutageMinutes = Int where 0 <= it <= 200_000
+
+test "however the server stopped, and for however long, its first reply has the ages of now" (
+  minutes: OutageMinutes,
+  loses_power: Bool,
+) {
+  with_server(() => {
+    id = add_link(sign_up("ann"), "https://kites.example")
+    for round, (path, link) in [
+      ("/front", "entries.0.link."),
+      ("/front/{id}", "link."),
+      ("/links", "links.0."),
+      ("/links/{id}", ""),
+    ] {
+      if loses_power { power_loss() } else { send_sigterm() }
+      move_clock(1m * minutes + 5s)
+      first = first_reply(path)
+      expect first.int_at("{link}age_minutes") == minutes * (round + 1)
+      if path.starts_with("/front") { expect is_current(first) }
+    }
+  })
+}
+
+test "a start on a full disk, or with the clock set back, serves the last page that was saved" {
+  with_server(() => {
+    _ = add_link(sign_up("ann"), "https://kites.example")
+    page = anonymous().get("/front")
+    send_sigterm()
+    if each(true, false) {
+      wait(hour)
+      set_disk_fault(:full)
+    } else {
+      move_clock(-1h)
+    }
+
+    start([])
+    expect anonymous().get("/front").body == page.body
+    set_disk_fault(:ok)
+  })
+}
+
 test "a past page is the same after later votes, later links and a power loss" {
   with_server(() => {
     (ann, bo) = (sign_up("ann"), sign_up("bo"))
