@@ -106,7 +106,7 @@
 - Only front pages leave out hidden sites and fully penalized links. `GET /links` has them all.
 - A reader whose session has ended gets 401, and not a guest's page.
 - The current page includes every write that has been acknowledged, and its `at` is up to a second
-  old. Asking for that `at` gives the same page again.
+  old, from the first reply after a start. Asking for that `at` gives the same page again.
 - An `at` in the last second, or the next, waits until it's final. A later one gets 400. While the
   disk is full, the last saved page is served, and times after it get 503.
 - The machine's clock is believed. If it's set back, links stop aging until it has caught up.

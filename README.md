@@ -139,7 +139,8 @@ The rules below share these gaps:
 ### Age never raises a score
 - **Proved:** A score is exactly what the formula above gives. While a link's votes, moderation and
   group stay the same, its score never rises.
-- **Only tested:** That ages keep up with the machine's clock, also after a disk failure.
+- **Only tested:** That ages keep up with the machine's clock, also after a disk failure, and from
+  the first reply after a start.
 
 ### A past page never changes
 - **Proved:** Saved history is never rewritten. Whatever anyone does later, a page or an explanation

@@ -71,6 +71,7 @@ pub fn main() {
   http_config.validate(host)
   with saved_state.Store = database.open() {
     admin_account.set_up()
+    timekeeper.catch_up()  // This comes last, so that the first page is current.
 
     // Up to four cores serve requests. They share what's provided above, and each has its own
     // copy of anything that's created inside this call.

@@ -16,11 +16,15 @@ pub fn add_task(edit router: http.Router<Text>) { router.background(keep_time) }
 
 fn keep_time() {
   loop {
-    // The store logs why a change fails, and the next tick makes up for it. If this task failed
-    // too, it could be a minute before it was started again.
-    database.change(rules.no_caller(), (state, tx) => state.ledger.catch_up(tx)) catch _ {}
+    catch_up()
     if tasks.sleep(tick) is not :woke { return }
   }
+}
+
+// The store logs why a change fails, and the next tick makes up for it. If this failed too, a full
+// disk would stop a start, and it could be a minute before the task was started again.
+pub fn catch_up() {
+  database.change(rules.no_caller(), (state, tx) => state.ledger.catch_up(tx)) catch _ {}
 }
 
 // Returns once the history up to `at` is final. For a time that has just passed, that takes a tick.

@@ -216,7 +216,6 @@ const replies_before_titles: Str = embed "../test/before_titles/replies.txt"
 
 test "titles that were saved before corrections existed can be corrected, but not in the past" {
   with_old_store(store_before_titles, replies_before_titles, () => {
-    wait(2s)  // Until its first tick, the ledger's clock is where the old build left it.
     (admin, saved) = (scene.log_in("admin"), anonymous().get("/links"))
     for i, (typo, title) in [("Box ktes", "Box kites"), ("A cpy", "A copy")] {
       expect saved.text_at("links.{i}.title") == typo
