@@ -1,9 +1,7 @@
 # Notes
 
 ## Open questions
-- Should a corrected title also reach past pages? It "simply replaces the old one", but rule 4 says
-  that a past page never changes. For now rule 4 wins: a page or an explanation for an `at` before
-  the correction has the title of that time. So a misleading title can still be read there.
+None.
 
 ## Rules that must always hold
 1. I count for at most one vote on a link, however often and under whatever spelling I submit it or

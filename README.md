@@ -79,6 +79,9 @@ Those would fill the page, and make each request for it take about 0.7 s for 100
 **The machine's clock is believed.** If it's a year ahead for just two seconds, every link fades, and
 new ones don't age for a year. Only restoring a backup undoes that.
 
+**A harmful title can still be read on past pages.** A correction or a penalty only applies from then
+on. Anyone who asks for the page or the link's explanation at an earlier time gets the old title.
+
 **A build from before merges can't open data that this one has written.** Nor can one from before
 title corrections, once a title has been corrected, or one that couldn't change the admin's password,
 once this one has started with `ADMIN_PASSWORD`. Going back takes a backup.
