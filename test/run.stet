@@ -1,5 +1,6 @@
 // Checks the built server on real sockets and files. The program's path is in PROGRAM, and its
 // address is in URL.
+import error
 import exec
 import json { Json }
 import settings
@@ -17,13 +18,13 @@ data Entry is Json { link: Link, reasons: List<Text> }
 data Page is Json { at: Text, entries: List<Entry> }
 
 // Starts the server, and waits until it says that it's ready.
-fn start() -> exec.Child {
+fn start(admin_password: Setting) -> exec.Child {
   program = settings.program("PROGRAM") else panic("PROGRAM isn't set")
   options = exec.Start {
     output: :pipe,
     settings: [
       exec.EnvVar { name: "ADMIN_NAME", value: "admin" },
-      exec.EnvVar { name: "ADMIN_PASSWORD", value: "a long password" },
+      exec.EnvVar { name: "ADMIN_PASSWORD", value: admin_password },
     ],
     overrides: exec.any_environment(),
   }
@@ -33,12 +34,14 @@ fn start() -> exec.Child {
   server
 }
 
-fn join(url: Url, name: Str) -> web.Client { sign_in(url, "/join", name) }
+const first_password: Setting = "a long password"
+const second_password: Setting = "another long password"
 
-fn sign_in(url: Url, route: Url, name: Str) -> web.Client {
+fn join(url: Url, name: Str) -> web.Client { sign_in(url, "/join", name, first_password) }
+
+fn sign_in(url: Url, route: Url, name: Str, password: Str) -> web.Client {
   var api = web.Client { site: web.site(url) }
-  token =
-    api.post_json<Joined>(route, json.encode(Login { name, password: "a long password" })).token
+  token = api.post_json<Joined>(route, json.encode(Login { name, password })).token
   api.auth = web.bearer_from_secret(copy token, url)
   api
 }
@@ -47,9 +50,14 @@ fn submit(api: web.Client, url: Str, title: Str) -> Link {
   api.post_json<Link>("/links", json.encode(Submission { url, title }))
 }
 
+fn is_unauthorized(call: fn() fails error.Error) -> Bool {
+  call() catch failure { return failure.code == "401" }
+  false
+}
+
 fn main() {
   url = settings.url("URL") else panic("URL isn't set")
-  var server = start()
+  var server = start(first_password)
 
   // The longest address and title that are allowed, from characters that grow the most.
   (longest_url, longest_title) = ("https://example.com/" + "é".repeat(1014), "🪁".repeat(300))
@@ -69,13 +77,20 @@ fn main() {
   best = page.entries[0].link
   if best.title != longest_title or best.votes != 5 { panic("the votes weren't pooled") }
 
+  // The restart gives the admin a new password. Only here are the hashes real ones.
+  leaked = sign_in(url, "/login", "admin", first_password)
   _ = exec.stop(server, :kill, 0s)
-  server = start()
+  server = start(second_password)
+  if not is_unauthorized(() => { _ = leaked.get_json<Page>("/front") })
+      or not is_unauthorized(() => { _ = sign_in(url, "/login", "admin", first_password) }) {
+    panic("the old password still lets someone in")
+  }
+
   if submit(join(url, "late"), longest_url, "Again").votes != 6 { panic("a vote is lost") }
 
   // The largest group, with the longest reasons. The admin votes for each duplicate, and counts
   // once.
-  admin = sign_in(url, "/login", "admin")
+  admin = sign_in(url, "/login", "admin", second_password)
   for n in 0..50 {
     id = submit(admin, "https://mirror{n}.example/", "A copy").id
     merge = json.encode(Merge { into: best.id, reason: longest_title })
