@@ -49,8 +49,8 @@ None.
 - A tracking parameter may be set off by `;` or `&amp;` as well as `&`, so `?PHPSESSID=x;topic=7` and
   `?topic=7;PHPSESSID=x` are `?topic=7`. In a path, only `;jsessionid=` is a session parameter.
 - The first parameter that's left loses any `&amp;` before it, and the others keep theirs. So
-  `?utm_id=x&amp;v=1&amp;p=2` is `?v=1&amp;p=2`. A real parameter named `amp` stays. So a link
-  that was saved as `?amp;v=1` is another link than `?v=1`, until a moderator merges it.
+  `?utm_id=x&amp;v=1&amp;p=2` is `?v=1&amp;p=2`. A real parameter named `amp` stays, so a link that
+  was saved as `?amp;v=1` stays apart from `?v=1` until a moderator merges it.
 - No address is ever fetched, so a redirect or a shortened address is a link of its own, until a
   moderator merges it.
 - A link keeps the first submission's address less the noise, and the site that it was saved with.

@@ -2,7 +2,7 @@
 
 An HTTP service where the members of a community submit links and vote on them. It merges different
 spellings of one address, ranks links by votes and age, and can show and explain the front page as
-it was at any earlier moment. NOTES.md has the open questions and the smaller rules.
+it was at any earlier moment. NOTES.md has the rules that must always hold, and the smaller ones.
 
 ## Running it
 
@@ -48,10 +48,11 @@ lists the names that it answers to. Sign up, and use the token that comes back:
 4. If the old one leaked, log in and undo what was done with it. Moderators who were appointed with
    it stay until they're dismissed. If there are several admins, each has a password of their own.
 
-The server refuses to start, and says why, if the password is under 8 characters or over 4,096 bytes,
-is a very common one, has a control character, or can't be saved because the disk is full. The old
-one is then still the admin's. Nothing changes if either setting is unset, or if the name is a
-member's or a moderator's. A name that nobody has adds another admin.
+The server refuses to start, and says why, if the password is under 8 characters or over 4,096
+bytes, is a very common one, has a control character, or is new and can't be saved, as on a full
+disk. Until a start with it succeeds, assume that the old one is still the admin's. Nothing changes
+if either setting is unset, or if the name is a member's or a moderator's. A name that nobody has
+adds another admin.
 
 ## Merging duplicates
 
@@ -79,12 +80,13 @@ Those would fill the page, and make each request for it take about 0.7 s for 100
 **The machine's clock is believed.** If it's a year ahead for just two seconds, every link fades, and
 new ones don't age for a year. Only restoring a backup undoes that.
 
-**A harmful title can still be read on past pages.** A correction or a penalty only applies from then
-on. Anyone who asks for the page or the link's explanation at an earlier time gets the old title.
+**A harmful title can still be read on past pages.** A correction or a penalty only applies from
+then on. Anyone who asks for the page or the link's explanation at an earlier time gets the old
+title.
 
 **A build from before merges can't open data that this one has written.** Nor can one from before
-title corrections, once a title has been corrected, or one that couldn't change the admin's password,
-once this one has started with `ADMIN_PASSWORD`. Going back takes a backup.
+title corrections, once a title has been corrected, or one that couldn't change the admin's
+password, once this one has started with `ADMIN_PASSWORD`. Going back takes a backup.
 
 ## Limits of tidying
 
@@ -137,7 +139,7 @@ The rules below share these gaps:
   other. An old link matches both as it was tidied when it was saved, and as it's tidied today.
 - **Checked at each change:** No two links were saved in the same form.
 - **Only tested:** Tidying itself: which addresses count as the same, and what address readers get.
-  REVIEWS.md has cases that it gets wrong.
+  REVIEWS.md's lists for the owner have spellings that it still splits or merges.
 
 ### Age never raises a score
 - **Proved:** A score is exactly what the formula above gives. While a link's votes, moderation and
@@ -151,10 +153,10 @@ The rules below share these gaps:
   merges, numbers and reasons.
 - **Checked on every call:** No page is shown for a time at which a change could still be saved.
 - **Only tested:** That a request for such a time waits. That the past survives crashes, a full disk
-  and a clock that's set back. That pages from before merges or corrections existed are as the old
-  builds gave them.
+  and a clock that's set back. That a guest's pages from earlier builds are as those builds gave
+  them.
 - **Not covered:** The proof is about one build. Past pages are worked out afresh, so a release that
-  changes the formula, the limits or the reasons' wording changes them too.
+  changes the formula, the limits, the reasons' wording or what a hide covers changes them too.
 
 ### The page is fair
 - **Proved:** It's in order, has no link twice and no duplicate, and has at most 30 links, with at
@@ -170,7 +172,9 @@ The rules below share these gaps:
   makes no difference to anyone else's page or explanation.
 - **Only tested:** That hiding a host puts the right site on the list, and hides no other site's
   links. That any link can be hidden by its host, even an old one that was saved under those three
-  names. That an explanation uses the reader's list, and that no other route reveals it to others.
+  names, under one such as `www.gov.uk`, or with a host that's too long today. That an old hide
+  covers its host's new links, and that any name on a list can be unhidden. That an explanation uses
+  the reader's list, and that no other route reveals it to others.
 - **Not covered:** Whether the time that a reply takes reveals what someone hides.
 
 ### Quotas
@@ -186,6 +190,7 @@ The rules below share these gaps:
 - **Only tested:** That a penalty, second chance, appointment or dismissal takes effect.
 
 ### The admin's password
+- **Proved:** The server doesn't listen until the step that sets it has succeeded.
 - **Only tested:** That a start with a new one withdraws the old one and its sessions, also with
   crashes and a full disk, and changes nobody else's password, role or sessions.
 

@@ -25,7 +25,9 @@ claim never uses members.set_role except [moderation.set_role, members.add_admin
 claim never uses members.set_password except [admin_account.set_up]
 
 // Nothing is served until the admin's password has been saved, and the clock has had its turn.
-claim before http.serve { admin_account.set_up returned _ and timekeeper.catch_up returned _ }
+claim before http.serve {
+  admin_account.set_up returned _ and timekeeper.catch_up returned _
+}
 
 claim never uses saved_state.Database.write except [
   accounts.add_routes,
