@@ -1,7 +1,7 @@
 import random
 import ./spellings { Page }
 
-fn tidied(written: Str) -> Address { tidy(written) else panic("{written} was refused") }
+pub fn tidied(written: Str) -> Address { tidy(written) else panic("{written} was refused") }
 
 test "noise is stripped from the address that readers get" {
   for (written, expected) in [

@@ -5,11 +5,11 @@ import server/saved_state
 import server/scenarios {
   Reply, anonymous, day, hour, move_clock, power_loss, send_sigterm, set_disk_fault, start, wait,
 }
-import ./address
+import ./address { tidied }
 import ./ledger { Submission }
 import ./main
 import ./model { Account, Action, Event }
-import ./scene { add_link, ids_on, sign_up, vote, with_server }
+import ./scene { add_link, fields_on, ids_on, sign_up, vote, with_server }
 
 with scenarios
 
@@ -45,8 +45,7 @@ test "two clubs under asn.au neither share three places nor are hidden together"
     for i in 0..3 { _ = add_link(ann, "https://kites.asn.au/{i}") }
     chess = add_link(ann, "https://www.chess.asn.au/")
 
-    page = anonymous().get("/front")
-    expect List.filled_by(page.int_at("entries.size"), i => page.text_at("entries.{i}.link.site"))
+    expect fields_on(anonymous().get("/front"), "site")
       == ["chess.asn.au", "kites.asn.au", "kites.asn.au", "kites.asn.au"]
 
     _ = bo.put("/hidden-sites/blog.kites.asn.au", "")
@@ -349,8 +348,8 @@ fn do_something(edit ledger: Ledger, edit rng: random.Rng, now: Moment, merges: 
           "http://www.{site}/{number}/?utm_id=1"
         }
 
-        tidied = address.tidy(written) else panic("it's a valid address")
-        _ = ledger.submit(tx, id, Submission { address: tidied, title: id, member_name: member })
+        submission = Submission { address: tidied(written), title: id, member_name: member }
+        _ = ledger.submit(tx, id, submission)
       }
       :vote => ledger.vote(tx, id)
       :withdraw => ledger.withdraw_vote(tx, id)
@@ -493,8 +492,8 @@ fn flood(count: Int, gap: Duration, host_of: fn(Int) -> Text) -> Ledger {
   var ledger = Ledger.empty()
   for n in 0..count {
     tx = saved_state.fake_tx("ann", Moment.from_seconds(1_800_000_000) + gap * n)
-    tidied = address.tidy("https://{host_of(n)}/{n}") else panic("it's a valid address")
-    _ = ledger.submit(tx, "{n}", Submission { address: tidied, title: "Spam", member_name: "ann" })
+    link = tidied("https://{host_of(n)}/{n}")
+    _ = ledger.submit(tx, "{n}", Submission { address: link, title: "Spam", member_name: "ann" })
   }
 
   ledger

@@ -1,6 +1,6 @@
 // These tests break each rule on purpose. The routes never do, so nothing else would notice if a
 // rule were weakened or removed.
-import ./address
+import ./address { tidied }
 
 const start = Moment.from_seconds(1_800_000_000)
 
@@ -23,8 +23,12 @@ fn broken_by(make_edit: fn(edit Ledger, Tx) fails error.Error, role: Int = acces
   tx.broken_rule.map(failure => "{failure.text()}")
 }
 
-fn breaks(words: Str, make_edit: fn(edit Ledger, Tx) fails error.Error) -> Bool {
-  broken_by(make_edit) is some(rule) and rule.contains(words)
+fn breaks(
+  words: Str,
+  role: Int = access.member,
+  make_edit: fn(edit Ledger, Tx) fails error.Error,
+) -> Bool {
+  broken_by(make_edit, role) is some(rule) and rule.contains(words)
 }
 
 test "an ordinary vote breaks no rule" {
@@ -65,11 +69,9 @@ test "only a moderator can grant a second chance" {
 }
 
 test "not even a moderator can restart a link's age without a second chance" {
-  rule = broken_by(role: access.moderator, make_edit: (ledger, tx) => {
+  expect breaks("one second chance", access.moderator, (ledger, tx) => {
     ledger.record(tx, "kites", Standing { ..ledger.standing("kites"), aged_from: tx.now })
   })
-
-  expect rule is some(name) and name.contains("one second chance")
 }
 
 test "a second chance can be granted, and never taken back or granted again" {
@@ -92,12 +94,8 @@ test "only a moderator can merge a link or undo that" {
   expect breaks("moderator", (ledger, tx) => ledger.undo_merge(tx, "bends"))
 }
 
-fn moderator_breaks(words: Str, make_edit: fn(edit Ledger, Tx) fails error.Error) -> Bool {
-  broken_by(make_edit, access.moderator) is some(rule) and rule.contains(words)
-}
-
 test "neither a merge nor an undo can bring a vote with it" {
-  expect moderator_breaks("changes a vote", (ledger, tx) => {
+  expect breaks("changes a vote", access.moderator, (ledger, tx) => {
     ledger.votes.insert(("knots", "bo"), Vote {})
     if each(true, false) {
       ledger.merge(tx, "kites", "knots", "Same page", "bo")
@@ -108,14 +106,14 @@ test "neither a merge nor an undo can bring a vote with it" {
 }
 
 test "a merge or an undo can't be made on one side only" {
-  expect moderator_breaks("name each other", (ledger, tx) => {
+  expect breaks("name each other", access.moderator, (ledger, tx) => {
     merged_into = ledger.standing("bends").merged_into
     ledger.record(tx, "kites", Standing { ..ledger.standing("kites"), merged_into })
     ledger.record_too("knots", ledger.standing("knots"))
   })
 
   id = each("knots", "bends")
-  expect moderator_breaks("name each other", (ledger, tx) => {
+  expect breaks("name each other", access.moderator, (ledger, tx) => {
     ledger.record(tx, id, Standing { ..ledger.standing(id), merged_into: none, group: none })
   })
 }
@@ -135,12 +133,12 @@ test "only a moderator can correct a title" {
 }
 
 test "a correction can't bring a vote or a penalty with it, even for another link" {
-  expect moderator_breaks("nothing else", (ledger, tx) => {
+  expect breaks("nothing else", access.moderator, (ledger, tx) => {
     ledger.votes.insert(("kites", "bo"), Vote {})
     ledger.correct_title(tx, "kites", "Box kites")
   })
 
-  expect moderator_breaks("nothing else", (ledger, tx) => {
+  expect breaks("nothing else", access.moderator, (ledger, tx) => {
     penalty = Penalty { percent: 50, reason: "Off topic", by: "bo" }
     ledger.correct_title(tx, "kites", "Box kites")
     ledger.record_too("knots", Standing { ..ledger.standing("knots"), penalty })
@@ -151,8 +149,6 @@ fn submit_as(edit ledger: Ledger, member: Str, new_id: Str, saved: Address) -> T
   submission = Submission { address: saved, title: "Kites", member_name: member }
   ledger.submit(saved_state.fake_tx(member, start), new_id, submission)
 }
-
-fn tidied(written: Str) -> Address { address.tidy(written) else panic("it's a valid address") }
 
 // An earlier release left a session in the path.
 fn saved_with_session(session: Str) -> Address {

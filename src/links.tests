@@ -1,6 +1,6 @@
 import tasks
 import server/scenarios { anonymous, wait }
-import ./scene { add_link, sign_up, with_server }
+import ./scene { add_link, shown, sign_up, with_server }
 
 with scenarios
 
@@ -27,8 +27,8 @@ test "another spelling is merged into the first submission" {
     second = scene.submit(sign_up("bo"), "http://www.example.com/kites/", "Look at this")
     expect second.status() == 200 and second.text_at("id") == first.text_at("id")
 
-    shown = anonymous().get("/links/{first.text_at("id")}")
-    expect shown.text_at("url") == "https://example.com/kites" and shown.text_at("title") == "Kites"
+    link = shown(first.text_at("id"))
+    expect link.text_at("url") == "https://example.com/kites" and link.text_at("title") == "Kites"
     expect anonymous().get("/links/unknown").status() == 404
   })
 }
@@ -168,7 +168,7 @@ test "members who submit at the same time make one link, with a vote each" {
     id = replies[0].text_at("id")
     expect replies.count(reply => reply.status() == 201) == 1
     expect replies.all(reply => reply.text_at("id") == id)
-    expect anonymous().get("/links/{id}").int_at("votes") == 2
+    expect shown(id).int_at("votes") == 2
   })
 }
 
@@ -179,9 +179,9 @@ test "whatever fails, an acknowledged vote is kept and a retry doesn't count twi
     replies = simulate(() => tasks.map_index(2, i => scene.vote(voters[i], id)))
 
     acknowledged = replies.count(reply => reply.end is :status(200))
-    expect anonymous().get("/links/{id}").int_at("votes") >= 1 + acknowledged
+    expect shown(id).int_at("votes") >= 1 + acknowledged
     for voter in voters { expect scene.vote(voter, id).status() == 200 }
-    expect anonymous().get("/links/{id}").int_at("votes") == 3
+    expect shown(id).int_at("votes") == 3
   })
 }
 

@@ -1,19 +1,17 @@
 // Merges links and undoes that, through the routes.
-import json
 import tasks
 import server/scenarios { Reply, TestClient, anonymous, day, power_loss, start, wait }
-import ./scene { add_link, ids_on, log_in, merge, penalize, sign_up, undo_merge, vote, with_server }
+import ./scene {
+  add_link, ids_on, is_link, log_in, merge, penalize, shown, sign_up, texts_at, undo_merge, vote,
+  with_server,
+}
 
 with scenarios
-
-fn texts_at(reply: Reply, path: Str) -> List<Text> { json.decode<List<Text>>(reply.json_at(path)) }
 
 fn conflict_in(reply: Reply) -> Text {
   expect reply.status() == 409
   reply.text_at("error")
 }
-
-fn shown(id: Str) -> Reply { anonymous().get("/links/{id}") }
 
 test "a duplicate leaves the page and says why, until the merge is undone" {
   with_server(() => {
@@ -115,10 +113,6 @@ fn one_video_twice(ann: TestClient, bob: TestClient, cyd: TestClient) -> (Text, 
   (a, b)
 }
 
-fn has_votes(reply: Reply, id: Str, votes: Int) -> Bool {
-  reply.status() == 200 and reply.text_at("id") == id and reply.int_at("votes") == votes
-}
-
 test "a group pools its votes, each stays with its own link, and the past shows what was in force" {
   with_server(() => {
     (admin, ann, bob) = (log_in("admin"), sign_up("ann"), sign_up("bob"))
@@ -127,9 +121,9 @@ test "a group pools its votes, each stays with its own link, and the past shows 
     before_merge = paths.map(path => anonymous().get(path))
 
     kept = merge(admin, b, a)
-    expect has_votes(kept, a, 3) and kept.int_at("score") == 30_000
+    expect is_link(kept, a, 3) and kept.int_at("score") == 30_000
     expect texts_at(kept, "duplicates") == [b]
-    expect has_votes(shown(b), b, 2) and shown(b).text_at("merged_into.id") == a
+    expect is_link(shown(b), b, 2) and shown(b).text_at("merged_into.id") == a
     after_merge = paths.map(path => anonymous().get(path))
     expect ids_on(after_merge[0]) == [a] and after_merge[2].text_at("left_out") == "merged"
     expect texts_at(after_merge[1], "reasons") == [
@@ -139,11 +133,11 @@ test "a group pools its votes, each stays with its own link, and the past shows 
       "Its score of 30000 is the best of the links that can be shown.",
     ]
 
-    expect has_votes(scene.submit(sign_up("dee"), "https://youtu.be/abc?utm_source=x"), a, 4)
-    expect has_votes(vote(ann, b), a, 4)
-    expect has_votes(bob.delete("/links/{b}/vote"), a, 3)
+    expect is_link(scene.submit(sign_up("dee"), "https://youtu.be/abc?utm_source=x"), a, 4)
+    expect is_link(vote(ann, b), a, 4)
+    expect is_link(bob.delete("/links/{b}/vote"), a, 3)
     before_undo = paths.map(path => anonymous().get(path))
-    expect has_votes(undo_merge(admin, b), b, 3) and has_votes(shown(a), a, 1)
+    expect is_link(undo_merge(admin, b), b, 3) and is_link(shown(a), a, 1)
     page = anonymous().get("/front")
     expect ids_on(page) == [b, a]
     expect not page.contains("merged_into") and not page.contains("duplicate")
@@ -165,10 +159,10 @@ test "a withdrawal through a link that I never voted for still removes my vote f
     (a, b) = one_video_twice(ann, sign_up("bob"), cyd)
     c = add_link(admin, "https://youtube.com/embed/abc")
     for id in [b, c] { _ = merge(admin, id, a) }
-    expect has_votes(cyd.delete("/links/{each(a, c)}/vote"), a, 3) and has_votes(shown(b), b, 1)
-    expect has_votes(ann.delete("/links/{b}/vote"), a, 2)
-    for id in [b, c] { expect has_votes(undo_merge(admin, id), id, 1) }
-    expect has_votes(shown(a), a, 1)
+    expect is_link(cyd.delete("/links/{each(a, c)}/vote"), a, 3) and is_link(shown(b), b, 1)
+    expect is_link(ann.delete("/links/{b}/vote"), a, 2)
+    for id in [b, c] { expect is_link(undo_merge(admin, id), id, 1) }
+    expect is_link(shown(a), a, 1)
   })
 }
 
@@ -196,8 +190,8 @@ test "whatever fails while a merge races a vote and a withdrawal, each vote stay
 
     expect shown(a).contains("duplicates") == shown(b).contains("merged_into")
     expect merge(admin, b, a).status() == 200 and vote(admin, b).status() == 200
-    expect has_votes(ann.delete("/links/{a}/vote"), a, 3)
-    expect has_votes(undo_merge(admin, b), b, 3) and has_votes(shown(a), a, 1)
+    expect is_link(ann.delete("/links/{a}/vote"), a, 3)
+    expect is_link(undo_merge(admin, b), b, 3) and is_link(shown(a), a, 1)
   })
 }
 
@@ -210,7 +204,7 @@ test "a group ages from its earliest submission, and a second chance is the kept
     newer = sent.text_at("id")
 
     kept = merge(admin, older, newer)
-    expect has_votes(kept, newer, 4)
+    expect is_link(kept, newer, 4)
     expect kept.int_at("age_minutes") == 1440 and kept.int_at("score") == 10_000
     for field in ["url", "site", "title", "submitted_by", "submitted_at"] {
       expect kept.text_at(field) == sent.text_at(field)
@@ -240,7 +234,7 @@ test "a kept link has its duplicate's second chance, and not its penalty" {
     _ = penalize(admin, q, 50)
 
     kept = merge(admin, p, q)
-    expect has_votes(kept, q, 2) and kept.int_at("score") == 2500
+    expect is_link(kept, q, 2) and kept.int_at("score") == 2500
     expect kept.json_at("second_chance") == chance
     page = anonymous().get("/front")
     expect ids_on(page) == [q]

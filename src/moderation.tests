@@ -1,6 +1,6 @@
 import tasks
 import server/scenarios { anonymous, day, wait }
-import ./scene { add_link, ids_on, log_in, sign_up, with_server }
+import ./scene { add_link, ids_on, log_in, shown, sign_up, with_server }
 
 with scenarios
 
@@ -75,6 +75,6 @@ test "a link gets one second chance, even if two are granted at once, and keeps 
     })
 
     expect statuses.sorted() == [200, 409]
-    expect anonymous().get("/links/{id}").int_at("score") == 5000
+    expect shown(id).int_at("score") == 5000
   })
 }

@@ -1,12 +1,7 @@
-import json
 import server/scenarios { Reply, anonymous, day, power_loss, start, wait }
-import ./scene { add_link, log_in, penalize, sign_up, vote, with_server }
+import ./scene { add_link, log_in, penalize, sign_up, texts_at, vote, with_server }
 
 with scenarios
-
-fn reasons_in(reply: Reply, path: Str = "reasons") -> List<Text> {
-  json.decode<List<Text>>(reply.json_at(path))
-}
 
 test "each position comes with its reasons" {
   with_server(() => {
@@ -21,16 +16,16 @@ test "each position comes with its reasons" {
     _ = ann.put("/hidden-sites/boats.example", "")
 
     page = ann.get("/front")
-    expect reasons_in(page, "entries.0.reasons") == [
+    expect texts_at(page, "entries.0.reasons") == [
       "It has 1 vote.",
       "admin gave it a second chance 0 minutes ago, so each vote is worth 10000.",
       "Its score of 10000 is the best of the links that can be shown.",
       "It moved up past 1 link from sites that you hide.",
     ]
 
-    expect reasons_in(page, "entries.1.reasons")
+    expect texts_at(page, "entries.1.reasons")
       .has("Its score of 10000 ties with the link above, which is newer.")
-    expect reasons_in(page, "entries.3.reasons") == [
+    expect texts_at(page, "entries.3.reasons") == [
       "It has 2 votes.",
       "It was submitted 24 hours ago, so each vote is worth 2500.",
       "admin took 10% off its score: Off topic",
@@ -41,7 +36,7 @@ test "each position comes with its reasons" {
 
     alone = ann.get("/front/{knots}")
     expect alone.int_at("position") == 4
-      and reasons_in(alone) == reasons_in(page, "entries.3.reasons")
+      and texts_at(alone, "reasons") == texts_at(page, "entries.3.reasons")
   })
 }
 
@@ -58,7 +53,7 @@ test "a link that's off the page says why, now or at an earlier time" {
     expect ann.get("/front/{kites[0]}").text_at("left_out") == "page_full"
     expect ann.get("/front/{kites[1]}?at={earlier}").int_at("position") == 3
     expect ann.get("/front/{kites[1]}").text_at("left_out") == "buried"
-    expect reasons_in(ann.get("/front/{others[5]}")).last() == "You hide site5.example."
+    expect texts_at(ann.get("/front/{others[5]}"), "reasons").last() == "You hide site5.example."
     expect ann.get("/front/{others[5]}?at={earlier}").status() == 404
   })
 }

@@ -29,10 +29,27 @@ pub fn add_link(member: TestClient, url: Str) -> Text { submit(member, url).text
 
 pub fn vote(member: TestClient, id: Str) -> Reply { member.put("/links/{id}/vote", "") }
 
-// The ids of a front page's links, from the top.
-pub fn ids_on(page: Reply) -> List<Text> {
-  List.filled_by(page.int_at("entries.size"), i => page.text_at("entries.{i}.link.id"))
+// A link as anyone sees it now.
+pub fn shown(id: Str) -> Reply { anonymous().get("/links/{id}") }
+
+// Whether the reply is this link with these votes, and with this title if one is given.
+pub fn is_link(reply: Reply, id: Str, votes: Int, title: Str? = none) -> Bool {
+  reply.status() == 200
+    and reply.text_at("id") == id
+    and reply.int_at("votes") == votes
+    and (title is none or reply.text_at("title") == title)
 }
+
+pub fn texts_at(reply: Reply, path: Str) -> List<Text> {
+  json.decode<List<Text>>(reply.json_at(path))
+}
+
+// One field of each link on a front page, from the top.
+pub fn fields_on(page: Reply, field: Str) -> List<Text> {
+  List.filled_by(page.int_at("entries.size"), i => page.text_at("entries.{i}.link.{field}"))
+}
+
+pub fn ids_on(page: Reply) -> List<Text> { fields_on(page, "id") }
 
 pub fn penalize(moderator: TestClient, id: Str, percent: Int) -> Reply {
   body = json.object().put("percent", percent).put("reason", "Off topic").finish()

@@ -2,23 +2,11 @@
 import tasks
 import server/scenarios { Reply, anonymous, day, move_clock, power_loss, start, wait }
 import ./scene {
-  correct_title, ids_on, log_in, merge, penalize, sign_up, submit, undo_merge, vote, with_server,
+  correct_title, fields_on, ids_on, is_link, log_in, merge, penalize, shown, sign_up, submit,
+  undo_merge, vote, with_server,
 }
 
 with scenarios
-
-fn shown(id: Str) -> Reply { anonymous().get("/links/{id}") }
-
-fn is_link(reply: Reply, id: Str, title: Str, votes: Int) -> Bool {
-  reply.status() == 200
-    and reply.text_at("id") == id
-    and reply.text_at("title") == title
-    and reply.int_at("votes") == votes
-}
-
-fn titles_on(page: Reply) -> List<Text> {
-  List.filled_by(page.int_at("entries.size"), i => page.text_at("entries.{i}.link.title"))
-}
 
 test "a corrected title is shown everywhere, and outlasts votes, repeats and a power loss" {
   with_server(() => {
@@ -29,7 +17,7 @@ test "a corrected title is shown everywhere, and outlasts votes, repeats and a p
     (admin, earlier) = (log_in("admin"), shown(a))
 
     corrected = correct_title(admin, a, "Box kites")
-    expect is_link(corrected, a, "Box kites", 2) and corrected.text_at("submitted_by") == "ann"
+    expect is_link(corrected, a, 2, "Box kites") and corrected.text_at("submitted_by") == "ann"
     expect corrected.text_at("submitted_at") == sent.text_at("submitted_at")
     expect corrected.int_at("age_minutes") == 1440 and corrected.int_at("score") == 5000
     expect corrected.body == earlier.body.replace("Box ktes", "Box kites")
@@ -39,16 +27,16 @@ test "a corrected title is shown everywhere, and outlasts votes, repeats and a p
     expect shown(a).body == corrected.body
 
     repeat = submit(sign_up("cyd"), "https://example.com/kites?utm_source=x", "Kites!")
-    expect is_link(repeat, a, "Box kites", 3)
-    expect is_link(vote(admin, a), a, "Box kites", 4)
-    expect is_link(admin.delete("/links/{a}/vote"), a, "Box kites", 3)
+    expect is_link(repeat, a, 3, "Box kites")
+    expect is_link(vote(admin, a), a, 4, "Box kites")
+    expect is_link(admin.delete("/links/{a}/vote"), a, 3, "Box kites")
     for title in ["Box kites", "Box kites (2019)"] {
-      expect is_link(correct_title(admin, a, title), a, title, 3)
+      expect is_link(correct_title(admin, a, title), a, 3, title)
     }
 
     power_loss()
     start([])
-    expect is_link(shown(a), a, "Box kites (2019)", 3)
+    expect is_link(shown(a), a, 3, "Box kites (2019)")
   })
 }
 
@@ -76,7 +64,7 @@ test "a correction needs a moderator, a valid title and a link" {
 
     expect shown(a).body == sent.body
     longest = "é".repeat(300)
-    expect is_link(correct_title(bob, a, longest), a, longest, 1)
+    expect is_link(correct_title(bob, a, longest), a, 1, longest)
   })
 }
 
@@ -88,19 +76,19 @@ test "each link of a group keeps its own title, through an undo or a merge" {
     kept = merge(admin, b, a)
 
     duplicate = correct_title(admin, b, "Short video")
-    expect is_link(duplicate, b, "Short video", 1) and duplicate.text_at("merged_into.id") == a
+    expect is_link(duplicate, b, 1, "Short video") and duplicate.text_at("merged_into.id") == a
     merged = anonymous().get("/front")
     expect ids_on(merged) == [a] and merged.json_at("entries.0.link") == kept.body
-    expect is_link(kept, a, "Video", 2)
+    expect is_link(kept, a, 2, "Video")
 
-    expect is_link(correct_title(admin, a, "Kite video"), a, "Kite video", 2)
+    expect is_link(correct_title(admin, a, "Kite video"), a, 2, "Kite video")
     expect shown(b).body == duplicate.body
     _ = undo_merge(admin, b)
     undone = anonymous().get("/front")
-    expect ids_on(undone) == [b, a] and titles_on(undone) == ["Short video", "Kite video"]
+    expect ids_on(undone) == [b, a] and fields_on(undone, "title") == ["Short video", "Kite video"]
 
-    expect is_link(merge(admin, a, b), b, "Short video", 2)
-    expect is_link(shown(a), a, "Kite video", 1)
+    expect is_link(merge(admin, a, b), b, 2, "Short video")
+    expect is_link(shown(a), a, 1, "Kite video")
   })
 }
 
@@ -115,12 +103,12 @@ test "a correction neither moves a link nor brings a buried one back" {
     expect ids_on(page) == [b, a] and page.json_at("entries") == entries.replace("Ktes", "Kites")
 
     _ = penalize(admin, b, 100)
-    expect is_link(correct_title(admin, b, "Knots"), b, "Knots", 1)
+    expect is_link(correct_title(admin, b, "Knots"), b, 1, "Knots")
     expect anonymous().get("/front/{b}").text_at("left_out") == "buried"
 
     _ = admin.delete("/links/{b}/penalty")
     lifted = anonymous().get("/front")
-    expect ids_on(lifted) == [b, a] and titles_on(lifted) == ["Knots", "Kites"]
+    expect ids_on(lifted) == [b, a] and fields_on(lifted, "title") == ["Knots", "Kites"]
   })
 }
 
@@ -136,7 +124,7 @@ test "a past page or explanation keeps the title that it had, even if the clock 
     for title in ["Box kites", "Box ktes", "Box kites (2019)"] {
       for path in ["/front", "/front/{a}"] { seen.push((path, anonymous().get(path))) }
       _ = correct_title(admin, a, title)
-      expect titles_on(anonymous().get("/front")) == [title]
+      expect fields_on(anonymous().get("/front"), "title") == [title]
     }
 
     power_loss()
@@ -164,7 +152,7 @@ test "whatever fails while corrections race a vote, none that was acknowledged i
     if replies[2].end is :status(200) { expect shown(a).int_at("votes") == 2 }
 
     expect vote(ann, b).status() == 200
-    expect is_link(correct_title(admin, a, "Kite video"), a, "Kite video", 2)
-    expect is_link(correct_title(admin, b, "Short video"), b, "Short video", 2)
+    expect is_link(correct_title(admin, a, "Kite video"), a, 2, "Kite video")
+    expect is_link(correct_title(admin, b, "Short video"), b, 2, "Short video")
   })
 }

@@ -1,6 +1,5 @@
 // Runs the server on older data: links and hides with the sites that the first build gave them, and
 // stores that earlier builds wrote.
-import json
 import server/members
 import server/private_rows { Private }
 import server/rules
@@ -9,7 +8,7 @@ import server/scenarios { TestClient, anonymous, wait }
 import ./address { Address }
 import ./ledger { Submission }
 import ./main
-import ./scene { add_link, ids_on, sign_up }
+import ./scene { add_link, ids_on, shown, sign_up, texts_at }
 import ./state { database, HiddenSites }
 
 with scenarios
@@ -115,7 +114,7 @@ test "a stored link keeps its site, and whoever hid that site sees nothing under
     expect bo.get("/hidden-sites").json_at("sites") == "[\"{site}\"]"
 
     second = add_link(ann, "https://{kites}/new")
-    expect anonymous().get("/links/{kites}").text_at("site") == site
+    expect shown(kites).text_at("site") == site
     expect ids_on(bo.get("/front")).is_empty() and ids_on(ann.get("/front")) == [second, kites]
 
     _ = ann.put("/hidden-sites/{kites}", "")
@@ -141,7 +140,7 @@ test "hiding a club hides its stored and new links and no other club's, and the 
       shown = ids_on(ann.get("/front"))
       for (id, owner) in links {
         is_hidden = hidden == owner or hidden == site
-        reasons = json.decode<List<Text>>(ann.get("/front/{id}").json_at("reasons"))
+        reasons = texts_at(ann.get("/front/{id}"), "reasons")
         expect shown.has(id) == not is_hidden and reasons.has("You hide {hidden}.") == is_hidden
       }
 
@@ -270,6 +269,6 @@ test "a host under www.gov.cn can be hidden and unhidden, whichever build saved 
       expect ids_on(reader.get("/front")) == [c, b, a]
     }
 
-    expect anonymous().get("/links/{a}").text_at("site") == "www.gov.cn"
+    expect shown(a).text_at("site") == "www.gov.cn"
   })
 }
