@@ -9,7 +9,7 @@ import ./address { tidied }
 import ./ledger { Submission }
 import ./main
 import ./model { Account, Action, Event }
-import ./scene { add_link, fields_on, ids_on, sign_up, vote, with_server }
+import ./scene { add_link, asked_again, fields_on, hide_site, ids_on, sign_up, vote, with_server }
 
 with scenarios
 
@@ -48,7 +48,7 @@ test "two clubs under asn.au neither share three places nor are hidden together"
     expect fields_on(anonymous().get("/front"), "site")
       == ["chess.asn.au", "kites.asn.au", "kites.asn.au", "kites.asn.au"]
 
-    _ = bo.put("/hidden-sites/blog.kites.asn.au", "")
+    _ = hide_site(bo, "blog.kites.asn.au")
     expect ids_on(bo.get("/front")) == [chess]
   })
 }
@@ -62,8 +62,6 @@ test "faded links fill a page that has too few fresh ones" {
     expect ids_on(page) == [fresh, faded] and page.int_at("entries.1.link.score") == 0
   })
 }
-
-fn asked_again(page: Reply) -> Reply { anonymous().get("/front?at={page.text_at("at")}") }
 
 fn time_of(page: Reply) -> Moment { time.parse(page.text_at("at")) else panic("`at` is a time") }
 
@@ -107,7 +105,7 @@ test "the first page or explanation after three days' outage is current" {
     first = first_reply(path)
     expect is_current(first)
     expect first.int_at("{link}.age_minutes") == 4320 and first.int_at("{link}.score") == 625
-    expect anonymous().get("{path}?at={first.text_at("at")}").body == first.body
+    expect asked_again(first, path).body == first.body
   })
 }
 

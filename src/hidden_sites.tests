@@ -1,7 +1,9 @@
 import tasks
 import server/scenarios { anonymous, wait }
 import server/two_worlds
-import ./scene { add_link, ids_on, sign_up, with_server }
+import ./scene {
+  add_link, asked_again, hidden_by, hide_site, ids_on, sign_up, unhide_site, with_server,
+}
 
 with scenarios
 
@@ -10,17 +12,16 @@ test "a hidden site is left off that member's pages, past ones too, until it's u
     (ann, bo) = (sign_up("ann"), sign_up("bo"))
     knots = add_link(ann, "https://knots.example")
     kites = add_link(ann, "https://blog.kites.example/a")
-    earlier = anonymous().get("/front").text_at("at")
+    earlier = anonymous().get("/front")
 
-    for _ in 0..2 {
-      expect bo.put("/hidden-sites/WWW.Kites.example.", "").status() == 204
-    }
+    for _ in 0..2 { expect hide_site(bo, "WWW.Kites.example.").status() == 204 }
 
-    expect bo.get("/hidden-sites").json_at("sites") == `["kites.example"]`
-    expect ids_on(bo.get("/front")) == [knots] and ids_on(bo.get("/front?at={earlier}")) == [knots]
+    expect hidden_by(bo) == ["kites.example"]
+    expect ids_on(bo.get("/front")) == [knots]
+      and ids_on(asked_again(earlier, "/front", bo)) == [knots]
     expect ids_on(ann.get("/front")) == [kites, knots]
 
-    expect bo.delete("/hidden-sites/kites.example").status() == 204
+    expect unhide_site(bo, "kites.example").status() == 204
     expect ids_on(bo.get("/front")) == [kites, knots]
   })
 }
@@ -29,7 +30,7 @@ test "hiding a site makes room for other links" {
   with_server(() => {
     ann = sign_up("ann")
     ids = List.filled_by(31, i => add_link(ann, "https://site{i}.example"))
-    _ = ann.put("/hidden-sites/site30.example", "")
+    _ = hide_site(ann, "site30.example")
     expect ids_on(ann.get("/front")) == ids[..30].reversed()
   })
 }
@@ -37,31 +38,29 @@ test "hiding a site makes room for other links" {
 test "a member hides at most 1,000 sites, and only real host names" {
   with_server(() => {
     ann = sign_up("ann")
-    expect ann.put("/hidden-sites/not%20a%20host", "").status() == 400
-    for i in 0..1000 {
-      expect ann.put("/hidden-sites/site{i}.example", "").status() == 204
-    }
+    expect hide_site(ann, "not%20a%20host").status() == 400
+    for i in 0..1000 { expect hide_site(ann, "site{i}.example").status() == 204 }
 
-    expect ann.put("/hidden-sites/extra.example", "").text_at("error") == "too_many_sites"
+    expect hide_site(ann, "extra.example").text_at("error") == "too_many_sites"
   })
 }
 
 test "a member has 2,000 hides and unhides a day, apart from their votes" {
   with_server(() => {
-    (ann, bo, path) = (sign_up("ann"), sign_up("bo"), "/hidden-sites/example.com")
+    (ann, bo, site) = (sign_up("ann"), sign_up("bo"), "example.com")
     id = add_link(ann, "https://example.com/")
     for _ in 0..1000 {
-      expect bo.put(path, "").status() == 204 and bo.delete(path).status() == 204
+      expect hide_site(bo, site).status() == 204 and unhide_site(bo, site).status() == 204
     }
 
-    expect bo.put(path, "").status() == 429 and bo.get("/hidden-sites").json_at("sites") == "[]"
+    expect hide_site(bo, site).status() == 429 and hidden_by(bo).is_empty()
     expect scene.vote(bo, id).status() == 200 and ids_on(bo.get("/front")) == [id]
-    expect ann.put(path, "").status() == 204
+    expect hide_site(ann, site).status() == 204
 
     wait(23h)
-    expect bo.put(path, "").status() == 429
+    expect hide_site(bo, site).status() == 429
     wait(2h)
-    expect bo.put(path, "").status() == 204
+    expect hide_site(bo, site).status() == 204
   })
 }
 
@@ -69,15 +68,15 @@ test "a member's sessions share the quota, even at the same time, and a refusal 
   with_server(() => {
     sessions = [sign_up("bo"), scene.log_in("bo")]
     for _ in 0..1999 {
-      expect sessions[0].delete("/hidden-sites/example.com").status() == 204
+      expect unhide_site(sessions[0], "example.com").status() == 204
     }
 
-    replies = tasks.map_index(4, i => sessions[i % 2].put("/hidden-sites/site{i}.example", ""))
+    replies = tasks.map_index(4, i => hide_site(sessions[i % 2], "site{i}.example"))
     expect replies.map(reply => reply.status()).sorted() == [204, 429, 429, 429]
 
     winner = replies.find_where(reply => reply.status() == 204) else panic("one was accepted")
-    expect sessions[1].delete("/hidden-sites/site{winner}.example").status() == 429
-    expect sessions[1].get("/hidden-sites").json_at("sites") == "[\"site{winner}.example\"]"
+    expect unhide_site(sessions[1], "site{winner}.example").status() == 429
+    expect hidden_by(sessions[1]) == ["site{winner}.example"]
   })
 }
 
@@ -86,7 +85,7 @@ test "a host that's too long to hide isn't accepted" {
     (ann, longest) = (sign_up("ann"), "{"a".repeat(249)}.com")
     expect scene.submit(ann, "https://a{longest}/").status() == 400
     expect scene.submit(ann, "https://{longest}/").status() == 201
-    expect ann.put("/hidden-sites/{longest}", "").status() == 204
+    expect hide_site(ann, longest).status() == 204
   })
 }
 
@@ -102,10 +101,9 @@ test "whatever link is accepted, it can be hidden by its host or by its shown si
       link = scene.submit(ann, "https://{host}/")
       if link.status() == 400 and size > 200 { continue }
       for name in [host, link.text_at("site")] {
-        path = "/hidden-sites/{name.percent_encode()}"
-        expect ann.put(path, "").status() == 204
+        expect hide_site(ann, name.percent_encode()).status() == 204
         expect not ids_on(ann.get("/front")).has(link.text_at("id"))
-        expect ann.delete(path).status() == 204
+        expect unhide_site(ann, name.percent_encode()).status() == 204
         expect ids_on(ann.get("/front")).has(link.text_at("id"))
       }
     }
@@ -119,7 +117,7 @@ test "nobody else can tell what Ann hides" {
     _ = worlds.secretly(
       owner: ann,
       outsiders: [bo, admin, anonymous()],
-      () => ann.put("/hidden-sites/kites.example", ""),
+      () => hide_site(ann, "kites.example"),
     )
 
     _ = admin.post("/links/{id}/second-chance", "")
@@ -133,7 +131,7 @@ test "a reader whose session has ended is told so, and isn't shown their hidden 
   with_server(() => {
     ann = sign_up("ann")
     _ = add_link(ann, "https://kites.example")
-    _ = ann.put("/hidden-sites/kites.example", "")
+    _ = hide_site(ann, "kites.example")
     _ = ann.post("/logout", "")
     expect ann.get("/front").status() == 401
   })

@@ -2,7 +2,7 @@
 import server/access_test { Customer }
 import server/request_search
 import server/scenarios
-import ./scene { add_link, log_in, sign_up, vote, with_server }
+import ./scene { add_link, hide_site, log_in, sign_up, vote, with_server }
 
 with scenarios
 
@@ -10,7 +10,7 @@ fn set_up_member(name: Str) -> Customer {
   (member, spare) = (sign_up(name), log_in(name))
   id = add_link(member, "https://{name}.example/kites")
   _ = vote(member, id)
-  _ = member.put("/hidden-sites/{name}-dislikes.example", "")
+  _ = hide_site(member, "{name}-dislikes.example")
 
   admin = log_in("admin")
   overlooked = add_link(member, "https://{name}.example/knots")

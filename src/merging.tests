@@ -2,8 +2,8 @@
 import tasks
 import server/scenarios { Reply, TestClient, anonymous, day, power_loss, start, wait }
 import ./scene {
-  add_link, ids_on, is_link, log_in, merge, penalize, shown, sign_up, texts_at, undo_merge, vote,
-  with_server,
+  add_link, asked_again, hide_site, ids_on, is_link, log_in, merge, penalize, shown, sign_up,
+  texts_at, undo_merge, vote, with_server,
 }
 
 with scenarios
@@ -18,7 +18,7 @@ test "a duplicate leaves the page and says why, until the merge is undone" {
     (admin, ann) = (log_in("admin"), sign_up("ann"))
     (a, b) = (add_link(ann, "https://a.example"), add_link(ann, "https://b.example"))
     _ = penalize(admin, b, each(10, 100))
-    _ = ann.put("/hidden-sites/b.example", "")
+    _ = hide_site(ann, "b.example")
     (links, page) = (ann.get("/links").body, anonymous().get("/front").json_at("entries"))
     expect not links.contains("merged_into") and not links.contains("duplicates")
 
@@ -46,8 +46,8 @@ test "only the kept link's site counts, for the three places and for hiding" {
     _ = merge(log_in("admin"), four[3], kept)
     expect ids_on(anonymous().get("/front")) == [kept, four[2], four[1], four[0]]
 
-    _ = ann.put("/hidden-sites/a.example", "")
-    _ = bob.put("/hidden-sites/b.example", "")
+    _ = hide_site(ann, "a.example")
+    _ = hide_site(bob, "b.example")
     expect ids_on(ann.get("/front")) == [kept]
     expect ids_on(bob.get("/front")) == [four[2], four[1], four[0]]
   })
@@ -146,9 +146,7 @@ test "a group pools its votes, each stays with its own link, and the past shows 
     start([])
     for (replies, votes) in [(before_merge, 2), (after_merge, 3), (before_undo, 3)] {
       expect replies[1].int_at("link.votes") == votes
-      for i, reply in replies {
-        expect anonymous().get("{paths[i]}?at={reply.text_at("at")}").body == reply.body
-      }
+      for i, reply in replies { expect asked_again(reply, paths[i]).body == reply.body }
     }
   })
 }

@@ -1,6 +1,6 @@
 import tasks
 import server/scenarios { anonymous, day, wait }
-import ./scene { add_link, ids_on, log_in, shown, sign_up, with_server }
+import ./scene { add_link, asked_again, ids_on, log_in, shown, sign_up, with_server }
 
 with scenarios
 
@@ -44,7 +44,7 @@ test "a full penalty keeps a link off the page from then on, even if it's submit
     _ = scene.penalize(log_in("admin"), id, 100)
     expect add_link(sign_up("bo"), "http://www.spam.example/") == id
     expect ids_on(anonymous().get("/front")).is_empty()
-    expect anonymous().get("/front?at={earlier.text_at("at")}").body == earlier.body
+    expect asked_again(earlier).body == earlier.body
   })
 }
 
@@ -62,7 +62,7 @@ test "a second chance makes a link new again, and a repeat submission doesn't" {
     granted = log_in("admin").post("/links/{overlooked}/second-chance", "")
     expect granted.int_at("score") == 20_000 and granted.text_at("second_chance.by") == "admin"
     expect ids_on(anonymous().get("/front")) == [overlooked, newer]
-    expect anonymous().get("/front?at={earlier.text_at("at")}").body == earlier.body
+    expect asked_again(earlier).body == earlier.body
   })
 }
 

@@ -1,5 +1,7 @@
 import server/scenarios { Reply, anonymous, day, power_loss, start, wait }
-import ./scene { add_link, log_in, penalize, sign_up, texts_at, vote, with_server }
+import ./scene {
+  add_link, asked_again, hide_site, log_in, penalize, sign_up, texts_at, vote, with_server,
+}
 
 with scenarios
 
@@ -13,7 +15,7 @@ test "each position comes with its reasons" {
     kites = List.filled_by(5, i => add_link(ann, "https://kites.example/{i}"))
     _ = admin.post("/links/{kites[0]}/second-chance", "")
     _ = add_link(ann, "https://boats.example")
-    _ = ann.put("/hidden-sites/boats.example", "")
+    _ = hide_site(ann, "boats.example")
 
     page = ann.get("/front")
     expect texts_at(page, "entries.0.reasons") == [
@@ -44,17 +46,17 @@ test "a link that's off the page says why, now or at an earlier time" {
   with_server(() => {
     ann = sign_up("ann")
     kites = List.filled_by(4, i => add_link(ann, "https://kites.example/{i}"))
-    earlier = anonymous().get("/front").text_at("at")
+    earlier = anonymous().get("/front")
     others = List.filled_by(30, i => add_link(ann, "https://site{i}.example"))
     _ = penalize(log_in("admin"), kites[1], 100)
-    _ = ann.put("/hidden-sites/site5.example", "")
+    _ = hide_site(ann, "site5.example")
 
-    expect ann.get("/front/{kites[0]}?at={earlier}").text_at("left_out") == "site_limit"
+    expect asked_again(earlier, "/front/{kites[0]}", ann).text_at("left_out") == "site_limit"
     expect ann.get("/front/{kites[0]}").text_at("left_out") == "page_full"
-    expect ann.get("/front/{kites[1]}?at={earlier}").int_at("position") == 3
+    expect asked_again(earlier, "/front/{kites[1]}", ann).int_at("position") == 3
     expect ann.get("/front/{kites[1]}").text_at("left_out") == "buried"
     expect texts_at(ann.get("/front/{others[5]}"), "reasons").last() == "You hide site5.example."
-    expect ann.get("/front/{others[5]}?at={earlier}").status() == 404
+    expect asked_again(earlier, "/front/{others[5]}", ann).status() == 404
   })
 }
 
@@ -64,7 +66,7 @@ test "a past explanation is the same after later votes, moderation and a restart
     kites = List.filled_by(4, i => add_link(ann, "https://kites.example/{i}"))
     (buried, hidden) = (add_link(ann, "https://spam.example"), add_link(ann, "https://ads.example"))
     _ = penalize(admin, buried, 100)
-    _ = ann.put("/hidden-sites/ads.example", "")
+    _ = hide_site(ann, "ads.example")
     others = List.filled_by(28, i => add_link(ann, "https://site{i}.example"))
     for id in kites[1..] { _ = vote(admin, id) }
 
@@ -84,7 +86,7 @@ test "a past explanation is the same after later votes, moderation and a restart
     power_loss()
     start([])
     for i, reply in replies {
-      expect ann.get("/front/{ids[i]}?at={reply.text_at("at")}").body == reply.body
+      expect asked_again(reply, "/front/{ids[i]}", ann).body == reply.body
     }
   })
 }

@@ -51,6 +51,19 @@ pub fn fields_on(page: Reply, field: Str) -> List<Text> {
 
 pub fn ids_on(page: Reply) -> List<Text> { fields_on(page, "id") }
 
+// Asks for the path at the time that an earlier reply gave, as a guest unless a reader is given.
+pub fn asked_again(earlier: Reply, path: Str = "/front", reader: TestClient? = none) -> Reply {
+  (reader else anonymous()).get("{path}?at={earlier.text_at("at")}")
+}
+
+pub fn hide_site(member: TestClient, host: Str) -> Reply { member.put("/hidden-sites/{host}", "") }
+
+pub fn unhide_site(member: TestClient, host: Str) -> Reply { member.delete("/hidden-sites/{host}") }
+
+pub fn hidden_by(member: TestClient) -> List<Text> {
+  texts_at(member.get("/hidden-sites"), "sites")
+}
+
 pub fn penalize(moderator: TestClient, id: Str, percent: Int) -> Reply {
   body = json.object().put("percent", percent).put("reason", "Off topic").finish()
   moderator.put("/links/{id}/penalty", body)

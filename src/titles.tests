@@ -2,8 +2,8 @@
 import tasks
 import server/scenarios { Reply, anonymous, day, move_clock, power_loss, start, wait }
 import ./scene {
-  correct_title, fields_on, ids_on, is_link, log_in, merge, penalize, shown, sign_up, submit,
-  undo_merge, vote, with_server,
+  asked_again, correct_title, fields_on, ids_on, is_link, log_in, merge, penalize, shown, sign_up,
+  submit, undo_merge, vote, with_server,
 }
 
 with scenarios
@@ -129,9 +129,7 @@ test "a past page or explanation keeps the title that it had, even if the clock 
 
     power_loss()
     start([])
-    for (path, reply) in seen {
-      expect anonymous().get("{path}?at={reply.text_at("at")}").body == reply.body
-    }
+    for (path, reply) in seen { expect asked_again(reply, path).body == reply.body }
   })
 }
 

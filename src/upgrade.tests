@@ -8,7 +8,7 @@ import server/scenarios { TestClient, anonymous, wait }
 import ./address { Address }
 import ./ledger { Submission }
 import ./main
-import ./scene { add_link, ids_on, shown, sign_up, texts_at }
+import ./scene { add_link, hidden_by, hide_site, ids_on, shown, sign_up, texts_at, unhide_site }
 import ./state { database, HiddenSites }
 
 with scenarios
@@ -75,15 +75,13 @@ test "any hide of a host hides its old and new links, and any name on a list can
     // Dee's hide is the old one. Ann hides the host today, and then the old link's site.
     hides: List<(TestClient, Text?)> = [(dee, none), (ann, host), (ann, first_site(host))]
     for (reader, name) in hides {
-      if name is some(hidden) {
-        expect reader.put("/hidden-sites/{hidden}", "").status() == 204
-      }
+      if name is some(hidden) { expect hide_site(reader, hidden).status() == 204 }
 
       expect ids_on(reader.get("/front")) == [other]
 
-      listed = reader.get("/hidden-sites").text_at("sites.0")
-      expect reader.delete("/hidden-sites/{listed}").status() == 204
-      expect reader.get("/hidden-sites").json_at("sites") == "[]"
+      listed = hidden_by(reader)[0]
+      expect unhide_site(reader, listed).status() == 204
+      expect hidden_by(reader).is_empty()
       expect ids_on(reader.get("/front")) == [other, new, host]
     }
   })
@@ -95,12 +93,12 @@ test "an old link can be hidden by its host, even one that's too long to be acce
     each("", "www.", "{long[..9]}.") + long + each(".com", ".example.com", ".gov.uk", ".asn.au")
   with_old_links(host, () => {
     ann = sign_up("ann")
-    expect ann.put("/hidden-sites/b{long}.org", "").status() == 400
-    expect ann.put("/hidden-sites/{host.upper_ascii()}", "").status() == 204
+    expect hide_site(ann, "b{long}.org").status() == 400
+    expect hide_site(ann, host.upper_ascii()).status() == 204
     expect ids_on(ann.get("/front")).is_empty()
 
-    listed = ann.get("/hidden-sites").text_at("sites.0")
-    expect ann.delete("/hidden-sites/{listed}").status() == 204
+    listed = hidden_by(ann)[0]
+    expect unhide_site(ann, listed).status() == 204
     expect ids_on(ann.get("/front")) == [host]
   })
 }
@@ -110,18 +108,18 @@ test "a stored link keeps its site, and whoever hid that site sees nothing under
   kites = "kites.{site}"
   with_old_links(kites, () => {
     (ann, bo) = (sign_up("ann"), sign_up("bo"))
-    _ = bo.put("/hidden-sites/{site}", "")  // This is what hiding the host used to save.
-    expect bo.get("/hidden-sites").json_at("sites") == "[\"{site}\"]"
+    _ = hide_site(bo, site)  // This is what hiding the host used to save.
+    expect hidden_by(bo) == [site]
 
     second = add_link(ann, "https://{kites}/new")
     expect shown(kites).text_at("site") == site
     expect ids_on(bo.get("/front")).is_empty() and ids_on(ann.get("/front")) == [second, kites]
 
-    _ = ann.put("/hidden-sites/{kites}", "")
+    _ = hide_site(ann, kites)
     expect ids_on(ann.get("/front")).is_empty()
 
-    _ = ann.delete("/hidden-sites/{kites}")
-    _ = bo.delete("/hidden-sites/{site}")
+    _ = unhide_site(ann, kites)
+    _ = unhide_site(bo, site)
     for reader in [ann, bo] { expect ids_on(reader.get("/front")) == [second, kites] }
   })
 }
@@ -136,7 +134,7 @@ test "hiding a club hides its stored and new links and no other club's, and the 
     ann = sign_up("ann")
     links = hosts + hosts.map(((host, owner)) => (add_link(ann, "https://{host}/new"), owner))
     for (host, hidden) in hosts {
-      _ = ann.put("/hidden-sites/{host}", "")
+      _ = hide_site(ann, host)
       shown = ids_on(ann.get("/front"))
       for (id, owner) in links {
         is_hidden = hidden == owner or hidden == site
@@ -144,7 +142,7 @@ test "hiding a club hides its stored and new links and no other club's, and the 
         expect shown.has(id) == not is_hidden and reasons.has("You hide {hidden}.") == is_hidden
       }
 
-      _ = ann.delete("/hidden-sites/{host}")
+      _ = unhide_site(ann, host)
     }
   })
 }
@@ -153,8 +151,8 @@ test "unhiding one club brings nothing back for a member who hides all of asn.au
   with_old_links("kites.asn.au", () => {
     bo = sign_up("bo")
     _ = add_link(bo, "https://kites.asn.au/new")
-    _ = bo.put("/hidden-sites/asn.au", "")
-    expect bo.delete("/hidden-sites/kites.asn.au").status() == 204
+    _ = hide_site(bo, "asn.au")
+    expect unhide_site(bo, "kites.asn.au").status() == 204
     expect ids_on(bo.get("/front")).is_empty()
   })
 }
@@ -164,7 +162,7 @@ test "hiding a name that was never one site still hides nothing under it" {
     bo = sign_up("bo")
     for name in ["github.io", "co.uk", "au"] {
       _ = add_link(bo, "https://kites.{name}/")
-      expect bo.put("/hidden-sites/{name}", "").status() == 204
+      expect hide_site(bo, name).status() == 204
     }
 
     expect ids_on(bo.get("/front")).size == 4
@@ -252,7 +250,7 @@ test "a host under www.gov.cn can be hidden and unhidden, whichever build saved 
     (admin, cyd) = (scene.log_in("admin"), sign_up("cyd"))
     a = anonymous().get("/links").text_at("links.0.id")
     (b, c) = (add_link(cyd, "https://english.www.gov.cn/b"), add_link(cyd, "https://moe.gov.cn/c"))
-    expect cyd.put("/hidden-sites/english.www.gov.cn", "").status() == 204
+    expect hide_site(cyd, "english.www.gov.cn").status() == 204
     expect ids_on(anonymous().get("/front")) == [c, b, a]
 
     for (reader, listed, name) in [
@@ -264,8 +262,8 @@ test "a host under www.gov.cn can be hidden and unhidden, whichever build saved 
         expect reader.get("/front/{id}").contains("You hide {listed}.")
       }
 
-      expect reader.delete("/hidden-sites/{name}").status() == 204
-      expect reader.get("/hidden-sites").json_at("sites") == "[]"
+      expect unhide_site(reader, name).status() == 204
+      expect hidden_by(reader).is_empty()
       expect ids_on(reader.get("/front")) == [c, b, a]
     }
 
