@@ -1,308 +1,12 @@
+// Draws long histories at random, and compares their pages and explanations with the slow model, or
+// with those of a history that has a step left out.
 import random
 import tasks
-import time
 import server/saved_state
-import server/scenarios {
-  Reply, anonymous, day, hour, move_clock, power_loss, send_sigterm, set_disk_fault, start, wait,
-}
+import server/scenarios { day }
 import ./address { tidied }
 import ./ledger { Submission }
-import ./main
 import ./model { Account, Action, Event }
-import ./scene { add_link, asked_again, fields_on, hide_site, ids_on, sign_up, vote, with_server }
-
-with scenarios
-
-test "votes lift a link until a newer one overtakes it" {
-  with_server(() => {
-    expect ids_on(anonymous().get("/front")).is_empty()
-    (ann, bo) = (sign_up("ann"), sign_up("bo"))
-    (kites, knots) =
-      (add_link(ann, "https://kites.example"), add_link(ann, "https://knots.example"))
-    expect ids_on(anonymous().get("/front")) == [knots, kites]
-
-    _ = vote(bo, kites)
-    expect ids_on(anonymous().get("/front")) == [kites, knots]
-
-    wait(day)
-    boats = add_link(bo, "https://boats.example")
-    expect ids_on(anonymous().get("/front")) == [boats, kites, knots]
-  })
-}
-
-test "subdomains share their site's three places" {
-  with_server(() => {
-    ann = sign_up("ann")
-    other = add_link(ann, "https://other.example")
-    ids = List.filled_by(4, i => add_link(ann, "https://blog{i}.kites.example"))
-    expect ids_on(anonymous().get("/front")) == [ids[3], ids[2], ids[1], other]
-  })
-}
-
-test "two clubs under asn.au neither share three places nor are hidden together" {
-  with_server(() => {
-    (ann, bo) = (sign_up("ann"), sign_up("bo"))
-    for i in 0..3 { _ = add_link(ann, "https://kites.asn.au/{i}") }
-    chess = add_link(ann, "https://www.chess.asn.au/")
-
-    expect fields_on(anonymous().get("/front"), "site")
-      == ["chess.asn.au", "kites.asn.au", "kites.asn.au", "kites.asn.au"]
-
-    _ = hide_site(bo, "blog.kites.asn.au")
-    expect ids_on(bo.get("/front")) == [chess]
-  })
-}
-
-test "faded links fill a page that has too few fresh ones" {
-  with_server(() => {
-    faded = add_link(sign_up("ann"), "https://kites.example")
-    wait(day * 500)
-    fresh = add_link(sign_up("bo"), "https://knots.example")
-    page = anonymous().get("/front")
-    expect ids_on(page) == [fresh, faded] and page.int_at("entries.1.link.score") == 0
-  })
-}
-
-fn time_of(page: Reply) -> Moment { time.parse(page.text_at("at")) else panic("`at` is a time") }
-
-test "links age while nobody writes" {
-  with_server(() => {
-    _ = add_link(sign_up("ann"), "https://kites.example")
-    wait(day + 5s)
-    expect anonymous().get("/front").int_at("entries.0.link.score") == 2500
-  })
-}
-
-fn is_current(page: Reply) -> Bool { 0s <= Clock.now() - time_of(page) <= 1s }
-
-// Starts the server, and asks as soon as it listens. The disk is slow, so that the request comes
-// before anything that's saved in the background.
-fn first_reply(path: Str) -> Reply {
-  set_disk_fault(:slow(50ms))
-  start([])
-  var reply = anonymous().get(path)
-  for _ in 0..1000 {
-    if reply.end is not :refused { break }
-    wait(5ms)
-    reply = anonymous().get(path)
-  }
-
-  set_disk_fault(:ok)
-  reply
-}
-
-test "the first page of a new store is current" {
-  scenarios.run(main.main, autostart: false, () => { expect is_current(first_reply("/front")) })
-}
-
-test "the first page or explanation after three days' outage is current" {
-  with_server(() => {
-    id = add_link(sign_up("ann"), "https://kites.example")
-    send_sigterm()
-    wait(day * 3 + 10s)
-
-    (path, link) = each(("/front", "entries.0.link"), ("/front/{id}", "link"))
-    first = first_reply(path)
-    expect is_current(first)
-    expect first.int_at("{link}.age_minutes") == 4320 and first.int_at("{link}.score") == 625
-    expect asked_again(first, path).body == first.body
-  })
-}
-
-type OutageMinutes = Int where 0 <= it <= 200_000
-
-test "however the server stopped, and for however long, its first reply has the ages of now" (
-  minutes: OutageMinutes,
-  loses_power: Bool,
-) {
-  with_server(() => {
-    id = add_link(sign_up("ann"), "https://kites.example")
-    for round, (path, link) in [
-      ("/front", "entries.0.link."),
-      ("/front/{id}", "link."),
-      ("/links", "links.0."),
-      ("/links/{id}", ""),
-    ] {
-      if loses_power { power_loss() } else { send_sigterm() }
-      move_clock(1m * minutes + 5s)
-      first = first_reply(path)
-      expect first.int_at("{link}age_minutes") == minutes * (round + 1)
-      if path.starts_with("/front") { expect is_current(first) }
-    }
-  })
-}
-
-test "a start on a full disk, or with the clock set back, serves the last page that was saved" {
-  with_server(() => {
-    _ = add_link(sign_up("ann"), "https://kites.example")
-    page = anonymous().get("/front")
-    send_sigterm()
-    if each(true, false) {
-      wait(hour)
-      set_disk_fault(:full)
-    } else {
-      move_clock(-1h)
-    }
-
-    start([])
-    expect anonymous().get("/front").body == page.body
-    set_disk_fault(:ok)
-  })
-}
-
-test "a past page is the same after later votes, later links and a power loss" {
-  with_server(() => {
-    (ann, bo) = (sign_up("ann"), sign_up("bo"))
-    (kites, knots) =
-      (add_link(ann, "https://kites.example"), add_link(ann, "https://knots.example"))
-    page = anonymous().get("/front")
-
-    _ = vote(bo, kites)
-    _ = ann.delete("/links/{knots}/vote")
-    boats = add_link(bo, "https://boats.example")
-    wait(hour)
-    power_loss()
-    start([])
-    expect ids_on(anonymous().get("/front")) == [kites, boats, knots]
-    expect asked_again(page).body == page.body
-
-    // Nobody asked for these two at the time.
-    expect ids_on(anonymous().get("/front?at={time_of(page) + 30m}")) == [kites, boats, knots]
-    expect ids_on(anonymous().get("/front?at=0001-01-01T00:00:00Z")).is_empty()
-  })
-}
-
-test "setting the machine's clock back doesn't change a past page" {
-  with_server(() => {
-    (id, bo) = (add_link(sign_up("ann"), "https://kites.example"), sign_up("bo"))
-    wait(hour * 2)
-    page = anonymous().get("/front")
-    move_clock(-1h)
-    expect vote(bo, id).int_at("votes") == 2
-    expect anonymous().get("/front").int_at("entries.0.link.votes") == 2
-    expect asked_again(page).body == page.body
-  })
-}
-
-test "changes a microsecond apart each have a page of their own, even after a restart" {
-  with_server(() => {
-    (id, voters) =
-      (add_link(sign_up("ann"), "https://kites.example"), [sign_up("bo"), sign_up("cy")])
-    wait(hour * 2)
-    move_clock(-1h)  // The ledger's clock now moves only by a microsecond for each change.
-    pages = voters.map(voter => {
-      _ = vote(voter, id)
-      anonymous().get("/front")
-    })
-
-    expect time_of(pages[1]) - time_of(pages[0]) == 1us
-    power_loss()
-    start([])
-    for page in pages { expect asked_again(page).body == page.body }
-  })
-}
-
-test "whatever fails, a page that's read during votes never changes" {
-  with_server(() => {
-    id = add_link(sign_up("ann"), "https://kites.example")
-    voters = [sign_up("bo"), sign_up("cy")]
-    replies = simulate(() => tasks.map_index(2, i => {
-      _ = vote(voters[i], id)
-      anonymous().get("/front")
-    }))
-
-    for voter in voters { expect vote(voter, id).status() == 200 }
-    for page in replies {
-      if page.end is :status(200) { expect asked_again(page).body == page.body }
-    }
-  })
-}
-
-test "a time that has just passed waits for a slow vote from before it" {
-  with_server(() => {
-    (id, bo) = (add_link(sign_up("ann"), "https://kites.example"), sign_up("bo"))
-    set_disk_fault(:slow(300ms))
-    at = time_of(anonymous().get("/front")) + 100ms
-    replies =
-      tasks.map_index(2, i => if i == 0 { vote(bo, id) } else { anonymous().get("/front?at={at}") })
-    expect replies[1].int_at("entries.0.link.votes") == 2
-    wait(5s)
-    expect asked_again(replies[1]).body == replies[1].body
-  })
-}
-
-test "the last page that was saved is served while the disk is full" {
-  with_server(() => {
-    id = add_link(sign_up("ann"), "https://kites.example")
-    set_disk_fault(:full)
-    wait(10s)
-    page = anonymous().get("/front")
-    expect ids_on(page) == [id]
-    expect anonymous().get("/front?at={time_of(page) + 5s}").status() == 503
-    set_disk_fault(:ok)
-  })
-}
-
-test "the page is current again as soon as a full disk has room" {
-  with_server(() => {
-    _ = add_link(sign_up("ann"), "https://kites.example")
-    set_disk_fault(:full)
-    wait(70s)
-    set_disk_fault(:ok)
-    wait(5s)
-    expect Clock.now() - time_of(anonymous().get("/front")) < 2s
-    expect anonymous().get("/front?at={Clock.now() - 3s}").status() == 200
-  })
-}
-
-type OutageSeconds = Int where 2 <= it <= 300
-
-test "however the disk fails, and for however long, the page is current once it works" (
-  seconds: OutageSeconds,
-  is_full: Bool,
-) {
-  with_server(() => {
-    set_disk_fault(if is_full { :full } else { :error })
-    wait(1s * seconds)
-    set_disk_fault(:ok)
-    wait(5s)
-    expect Clock.now() - time_of(anonymous().get("/front")) < 2s
-  })
-}
-
-test "a time that's in the future or malformed is refused" {
-  with_server(() => {
-    expect anonymous().get("/front?at=9999-01-01T00:00:00Z").text_at("error") == "future"
-    expect anonymous().get("/front?at=yesterday").status() == 400
-  })
-}
-
-test "an explanation of a time that has just passed waits for a slow vote from before it" {
-  with_server(() => {
-    (id, bo) = (add_link(sign_up("ann"), "https://kites.example"), sign_up("bo"))
-    set_disk_fault(:slow(300ms))
-    path = "/front/{id}?at={time_of(anonymous().get("/front")) + 100ms}"
-    replies = tasks.map_index(2, i => if i == 0 { vote(bo, id) } else { anonymous().get(path) })
-    expect replies[1].int_at("link.votes") == 2
-    wait(5s)
-    expect anonymous().get(path).body == replies[1].body
-  })
-}
-
-test "a time that isn't final is never explained" {
-  with_server(() => {
-    id = add_link(sign_up("ann"), "https://kites.example")
-    now = time_of(anonymous().get("/front"))
-    expect anonymous().get("/front/{id}?at={now + 1m}").text_at("error") == "future"
-
-    set_disk_fault(:full)
-    wait(10s)
-    saved = time_of(anonymous().get("/front/{id}"))
-    expect anonymous().get("/front/{id}?at={saved}").status() == 200
-    expect anonymous().get("/front/{id}?at={saved + 1us}").status() == 503
-    set_disk_fault(:ok)
-  })
-}
 
 // Returns the event as it was logged, at the time that the ledger gave it.
 fn do_something(edit ledger: Ledger, edit rng: random.Rng, now: Moment, merges: Bool) -> Event {

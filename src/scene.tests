@@ -1,5 +1,6 @@
 // Helpers for the tests that run the real server on a simulated network, disk and clock.
 import json
+import time
 import server/scenarios { Reply, TestClient, anonymous, as_user }
 import ./main
 
@@ -50,6 +51,10 @@ pub fn fields_on(page: Reply, field: Str) -> List<Text> {
 }
 
 pub fn ids_on(page: Reply) -> List<Text> { fields_on(page, "id") }
+
+pub fn time_of(page: Reply) -> Moment {
+  time.parse(page.text_at("at")) else panic("`at` is a time")
+}
 
 // Asks for the path at the time that an earlier reply gave, as a guest unless a reader is given.
 pub fn asked_again(earlier: Reply, path: Str = "/front", reader: TestClient? = none) -> Reply {
