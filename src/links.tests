@@ -1,6 +1,6 @@
 import tasks
-import server/scenarios { anonymous, wait }
-import ./scene { add_link, shown, sign_up, with_server }
+import server/scenarios { anonymous, start, wait }
+import ./scene { add_link, ids_listed, is_link, shown, sign_up, with_server }
 
 with scenarios
 
@@ -144,6 +144,37 @@ test "each sheet is a link, however its fragment is spelled" {
   })
 }
 
+test "an empty value or an escape within a value is a repeat, but an escaped = after a name isn't" {
+  with_server(() => {
+    (ann, bob) = (sign_up("ann"), sign_up("bob"))
+    for (first, second, status) in [
+      ("p?print", "p?print=", 200),
+      ("q#/f?q=a=b", "q#/f?q=a%3Db", 200),
+      ("r#/f?q=a?b", "r#/f?q=a%3Fb", 200),
+      ("s#/f?q=b", "s#/f?q%3Db", 201),
+    ] {
+      expect scene.submit(ann, "https://a.example/{first}").status() == 201
+      reply = scene.submit(bob, "https://a.example/{second}")
+      expect reply.status() == status
+      if status == 200 {
+        expect reply.int_at("votes") == 2 and reply.text_at("url") == "https://a.example/{first}"
+      }
+    }
+  })
+}
+
+test "an address has at most 2,048 bytes" {
+  with_server(() => {
+    (ann, longest) = (sign_up("ann"), "https://a.example/{"a".repeat(2030)}")
+    refused = scene.submit(ann, "{longest}a")
+    expect refused.status() == 400 and refused.text_at("field") == "url"
+
+    accepted = scene.submit(ann, longest)
+    expect accepted.status() == 201
+    expect ids_listed(anonymous().get("/links")) == [accepted.text_at("id")]
+  })
+}
+
 test "a member withdraws only their own vote, and may give it again" {
   with_server(() => {
     (ann, bo) = (sign_up("ann"), sign_up("bo"))
@@ -208,5 +239,19 @@ test "a member has 1,000 submissions, votes and withdrawals a day" {
 
     wait(25h)
     expect scene.vote(ann, id).status() == 200
+  })
+}
+
+test "a withdrawal beyond the quota changes nothing, and a restart starts the count afresh" {
+  with_server(() => {
+    ann = sign_up("ann")
+    id = add_link(ann, spellings[0])
+    for _ in 0..999 { expect scene.vote(ann, id).status() == 200 }
+    expect ann.delete("/links/{id}/vote").status() == 429 and is_link(shown(id), id, 1)
+
+    start([])
+    expect is_link(ann.delete("/links/{id}/vote"), id, 0)
+    why = anonymous().get("/front/{id}")
+    expect why.int_at("position") == 1 and why.int_at("link.score") == 0
   })
 }

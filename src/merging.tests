@@ -2,8 +2,8 @@
 import tasks
 import server/scenarios { Reply, TestClient, anonymous, day, power_loss, start, wait }
 import ./scene {
-  add_link, asked_again, hide_site, ids_on, is_link, log_in, merge, penalize, shown, sign_up,
-  texts_at, undo_merge, vote, with_server,
+  add_link, asked_again, hide_site, ids_on, is_link, last_reason, log_in, merge, penalize, shown,
+  sign_up, texts_at, undo_merge, vote, with_server,
 }
 
 with scenarios
@@ -29,7 +29,7 @@ test "a duplicate leaves the page and says why, until the merge is undone" {
       expect ids_on(reader.get("/front")) == [a] and not reader.get("/front").contains("moved up")
       why = reader.get("/front/{b}?at={shown(b).text_at("merged_into.at")}")
       expect why.text_at("left_out") == "merged" and why.text_at("link.merged_into.by") == "admin"
-      expect texts_at(why, "reasons").last() == "admin merged it into link {a}: Same video"
+      expect last_reason(why) == "admin merged it into link {a}: Same video"
     }
 
     expect ann.get("/links").text_at("links.0.merged_into.id") == a

@@ -1,6 +1,9 @@
 // Which links are on the current front page, and in what order, through the routes.
 import server/scenarios { anonymous, day, wait }
-import ./scene { add_link, fields_on, hide_site, ids_on, sign_up, vote, with_server }
+import ./scene {
+  add_link, fields_on, hide_site, ids_listed, ids_on, last_reason, log_in, penalize, sign_up, vote,
+  with_server,
+}
 
 with scenarios
 
@@ -51,5 +54,26 @@ test "faded links fill a page that has too few fresh ones" {
     fresh = add_link(sign_up("bo"), "https://knots.example")
     page = anonymous().get("/front")
     expect ids_on(page) == [fresh, faded] and page.int_at("entries.1.link.score") == 0
+  })
+}
+
+test "the page leaves out buried and beaten links, and the list of links leaves out none" {
+  with_server(() => {
+    ann = sign_up("ann")
+    ids = List.filled_by(51, i => add_link(ann, "https://s{i + 1}.example/"))
+    _ = penalize(log_in("admin"), ids[50], 100)
+
+    (buried, beaten) = (anonymous().get("/front/{ids[50]}"), anonymous().get("/front/{ids[19]}"))
+    expect buried.text_at("left_out") == "buried"
+    expect last_reason(buried) == "A penalty of 100% keeps it off the page."
+    expect anonymous().get("/front/{ids[20]}").int_at("position") == 30
+    expect beaten.text_at("left_out") == "page_full"
+    expect last_reason(beaten) == "The 30 places on the page went to links that rank above it."
+
+    expect hide_site(ann, "s50.example").status() == 204
+    (first, whole) = (ann.get("/links"), ann.get("/links?limit=200"))
+    expect ids_listed(first) == ids[1..].reversed() and first.contains(`"next"`)
+    expect ids_listed(whole) == ids.reversed() and not whole.contains(`"next"`)
+    for limit in [0, 201] { expect ann.get("/links?limit={limit}").status() == 400 }
   })
 }

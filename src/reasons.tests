@@ -1,6 +1,7 @@
 import server/scenarios { Reply, anonymous, day, power_loss, start, wait }
 import ./scene {
-  add_link, asked_again, hide_site, log_in, penalize, sign_up, texts_at, vote, with_server,
+  add_link, asked_again, hide_site, last_reason, log_in, penalize, sign_up, texts_at, vote,
+  with_server,
 }
 
 with scenarios
@@ -55,7 +56,7 @@ test "a link that's off the page says why, now or at an earlier time" {
     expect ann.get("/front/{kites[0]}").text_at("left_out") == "page_full"
     expect asked_again(earlier, "/front/{kites[1]}", ann).int_at("position") == 3
     expect ann.get("/front/{kites[1]}").text_at("left_out") == "buried"
-    expect texts_at(ann.get("/front/{others[5]}"), "reasons").last() == "You hide site5.example."
+    expect last_reason(ann.get("/front/{others[5]}")) == "You hide site5.example."
     expect asked_again(earlier, "/front/{others[5]}", ann).status() == 404
   })
 }

@@ -45,6 +45,8 @@ pub fn texts_at(reply: Reply, path: Str) -> List<Text> {
   json.decode<List<Text>>(reply.json_at(path))
 }
 
+pub fn last_reason(explanation: Reply) -> Text? { texts_at(explanation, "reasons").last() }
+
 // One field of each link on a front page, from the top.
 pub fn fields_on(page: Reply, field: Str) -> List<Text> {
   List.filled_by(page.int_at("entries.size"), i => page.text_at("entries.{i}.link.{field}"))
@@ -67,6 +69,11 @@ pub fn unhide_site(member: TestClient, host: Str) -> Reply { member.delete("/hid
 
 pub fn hidden_by(member: TestClient) -> List<Text> {
   texts_at(member.get("/hidden-sites"), "sites")
+}
+
+// The ids in a reply to `GET /links`, newest first.
+pub fn ids_listed(list: Reply) -> List<Text> {
+  List.filled_by(list.int_at("links.size"), i => list.text_at("links.{i}.id"))
 }
 
 pub fn penalize(moderator: TestClient, id: Str, percent: Int) -> Reply {

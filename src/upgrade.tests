@@ -8,7 +8,10 @@ import server/scenarios { TestClient, anonymous, wait }
 import ./address { Address }
 import ./ledger { Submission }
 import ./main
-import ./scene { add_link, hidden_by, hide_site, ids_on, shown, sign_up, texts_at, unhide_site }
+import ./scene {
+  add_link, fields_on, hidden_by, hide_site, ids_listed, ids_on, last_reason, shown, sign_up,
+  texts_at, unhide_site,
+}
 import ./state { database, HiddenSites }
 
 with scenarios
@@ -268,5 +271,35 @@ test "a host under www.gov.cn can be hidden and unhidden, whichever build saved 
     }
 
     expect shown(a).text_at("site") == "www.gov.cn"
+  })
+}
+
+// The first build wrote these too. Ann submitted english.www.gov.cn/1 to /4, and the admin hid that
+// host. Only the admin can log in to an old store here, since a test can't check a real hash.
+const full_site_store: [(Str, [u8])] = embed "../test/first_build_full_site/data/"
+const full_site_replies: Str = embed "../test/first_build_full_site/replies.txt"
+
+test "www.gov.cn and gov.cn have three places each, and are one site only for hiding" {
+  with_old_store(full_site_store, full_site_replies, () => {
+    (admin, cyd) = (scene.log_in("admin"), sign_up("cyd"))
+    for n in 5..=8 { _ = add_link(cyd, "https://english.www.gov.cn/{n}") }
+    ids = ids_listed(anonymous().get("/links")).reversed()
+
+    page = anonymous().get("/front")
+    expect fields_on(page, "url") == [8, 7, 6, 4, 3, 2].map(n => "https://english.www.gov.cn/{n}")
+    for (n, site) in [(1, "www.gov.cn"), (5, "gov.cn")] {
+      why = anonymous().get("/front/{ids[n - 1]}")
+      expect why.text_at("left_out") == "site_limit"
+      expect last_reason(why) == "The 3 places for {site} went to links that rank above it."
+    }
+
+    _ = hide_site(admin, "english.www.gov.cn")
+    expect hidden_by(admin) == ["www.gov.cn", "gov.cn"] and ids_on(admin.get("/front")).is_empty()
+    for (n, site) in [(4, "www.gov.cn"), (8, "gov.cn")] {
+      expect last_reason(admin.get("/front/{ids[n - 1]}")) == "You hide {site}."
+    }
+
+    _ = unhide_site(admin, "gov.cn")
+    expect hidden_by(admin).is_empty() and ids_on(admin.get("/front")) == ids_on(page)
   })
 }
