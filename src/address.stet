@@ -24,44 +24,13 @@ pub fn tidy(written: Str) -> Address? {
 
   Address {
     url: "{scheme}://{host}{port}{path}{query}{fragment}",
-    identity: "{without_www(host)}{port}{path_identity(path)}?{query_identity(query)}{fragment_identity(fragment)}",
-    site: if Url.host_kind(host) is some(:name) { site_of_name(host) } else { host },
+    identity: "{site.without_www(host)}{port}{path_identity(path)}?{query_identity(query)}{fragment_identity(fragment)}",
+    site: site.of_host(host),
   }
 }
-
-pub fn site_of_name(host: Str) -> Text { without_www(site.of_name(host)) }
-
-// Today's name for a saved site. The first build took `www.` under a shared name for a site of its
-// own, so old links and hides may have one such as www.gov.uk.
-pub fn site_today(saved_site: Str) -> Str { without_www(saved_site) }
-
-// Where a site has been split or renamed, this is its name on the other side of that change. Hiding
-// either hides the link.
-pub fn other_site(tidy_url: Str, saved_site: Str) -> Text? {
-  // Whoever hid one of these three sees nothing from the sites under it.
-  claim if saved_site.cut('.').1 is some(parent)
-      and parent is "asn.au" | "gouv.fr" | "workers.dev" {
-    result == parent
-  }
-
-  if site.split_from(saved_site) is some(whole) { return whole }
-  if site.was_split(saved_site) { return site_of_name(try saved_host(tidy_url)) }
-  if site.is_shared(saved_site) { return "www.{saved_site}" }
-  if site_today(saved_site) != saved_site { site_today(saved_site) } else { none }
-}
-
-// This is only for a host that's a name. A page may ask it of every link, so it doesn't tidy the
-// whole address again.
-fn saved_host(tidy_url: Str) -> Str? { (try tidy_url.split('/').get(2)).cut(':').0 }
 
 // DNS has no longer name.
-const max_host_size = 253
-
-// The first build accepted longer hosts. If a saved address has one, this is its site today.
-pub fn overlong_host_site(tidy_url: Str) -> Text? {
-  host = try saved_host(tidy_url)
-  if host.size > max_host_size { site_of_name(host) } else { none }
-}
+pub const max_host_size = 253
 
 fn tidy_host(parts: url.Parts) -> Text? {
   host = try parts.normalized_host()
@@ -75,10 +44,6 @@ fn tidy_host(parts: url.Parts) -> Text? {
 
 fn ipv6_groups(half: u64) -> Text {
   [48, 32, 16, 0].map(shift => ((half >> shift) & 0xffff).hex(1)).join(":")
-}
-
-fn without_www(host: Str) -> Str {
-  if host.strip_prefix("www.") is some(rest) and rest.has('.') { rest } else { host }
 }
 
 fn tidy_path(path: Str) -> Text {

@@ -8,9 +8,9 @@ import server/http { IfSignedIn, Request }
 import server/private_rows { Private }
 import server/verbs { Verbs }
 import ./access
-import ./address
 import ./ledger { Ledger, is_before }
 import ./links { LinkView }
+import ./old_sites
 import ./ranking { Absence, Candidate, Entry, Ranking }
 import ./reasons
 import ./score
@@ -150,7 +150,7 @@ fn placing_of(ledger: Ledger, id: Str, at: Moment, hidden: Set<Text>) -> Placing
 
 spec fn is_from_any(link: LinkView, sites: Set<Text>) -> Bool {
   sites.has(link.site)
-    or (address.other_site(link.url, link.site) is some(other) and sites.has(other))
+    or (old_sites.hiding_alias(link.url, link.site) is some(alias) and sites.has(alias))
 }
 
 spec fn is_true_of(absence: Absence, link: LinkView, entries: [Entry], hidden: Set<Text>) -> Bool {

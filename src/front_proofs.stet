@@ -161,13 +161,13 @@ pub fn a_hidden_site_is_never_shown(
   state.hidden_sites.put(member.id, Private(member.id, HiddenSites { sites }))
   page = page_for(state, reader, asked)
   placing = page.entries.get(index) else return proof_only(true)
-  other_site = address.other_site(placing.link.url, placing.link.site)
+  hiding_alias = old_sites.hiding_alias(placing.link.url, placing.link.site)
   spec hidden = hidden_for(state, reader)
   prove identical(hidden, sites)
   spec entries = entries_at(state.ledger, page.at, hidden)
   prove placing.shows(state.ledger, page.at, entries, index)
   proof_only(
-    not sites.has(placing.link.site) and not (other_site is some(site) and sites.has(site))
+    not sites.has(placing.link.site) and not (hiding_alias is some(site) and sites.has(site))
   )
 }
 

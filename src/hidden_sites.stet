@@ -8,6 +8,7 @@ import server/saved_state { Tx }
 import server/verbs { Verbs }
 import ./access
 import ./address
+import ./old_sites
 import ./state { database, HiddenSites, State }
 
 pub fn add_routes(edit router: http.Router<Text>) {
@@ -28,7 +29,7 @@ fn list(caller: SignedIn<Text>) -> SitesView {
 }
 
 fn hide(caller: SignedIn<Text>, request: Request, host: Str) -> Response {
-  site = site_of(host)
+  site = site_named_by(host)
   rate.enforce(daily_quota, caller.id)
   database.write(request, caller, (state, tx) => {
     var sites = access.sites_hidden_by(state, tx.user_id)
@@ -42,23 +43,20 @@ fn hide(caller: SignedIn<Text>, request: Request, host: Str) -> Response {
 }
 
 fn unhide(caller: SignedIn<Text>, request: Request, host: Str) -> Response {
-  site = site_of(host)
+  site = site_named_by(host)
   rate.enforce(daily_quota, caller.id)
   database.write(request, caller, (state, tx) => {
     var sites = access.sites_hidden_by(state, tx.user_id)
-    sites.retain(hidden => address.site_today(hidden) != site)
+    sites.retain(hidden => not old_sites.is_name_of(hidden, site))
     save(edit state, tx, sites)
   })
 }
 
 // This goes by the same rules as a link's address, so that any spelling of a host hides its links.
-fn site_of(host: Str) -> Text {
+fn site_named_by(host: Str) -> Text {
   if address.tidy("https://{host}") is some(tidied) { return tidied.site }
-
-  // An old link may have a host that's refused today.
-  site = address.site_of_name(host.lower_ascii())
-  if database.state().ledger.has_overlong_host(site) { return site }
-  fail error.bad_request("that isn't a host's name")
+  old_sites.site_of_refused_host(database.state().ledger, host)
+    else fail error.bad_request("that isn't a host's name")
 }
 
 fn save(edit state: State, tx: Tx, take sites: Set<Text>) -> Response {

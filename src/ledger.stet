@@ -11,6 +11,7 @@ import server/saved_state { Tx }
 import server/store
 import ./access
 import ./address { Address }
+import ./old_sites
 import ./ranking { Candidate }
 import ./score { BorrowedAge, Group, Merge, Penalty, SecondChance, Standing }
 
@@ -22,7 +23,7 @@ pub fn Link.title_with(self, standing: Standing) -> Text { standing.corrected_ti
 // The identity that the link would get now. It's not the saved one if tidying has since improved.
 fn Link.identity_today(self) -> Text? { address.tidy(@address.url)?.identity }
 
-fn Link.other_site(self) -> Text? { address.other_site(@address.url, @address.site) }
+fn Link.hiding_alias(self) -> Text? { old_sites.hiding_alias(@address.url, @address.site) }
 
 // The indexes are built at each start. Several links may have the same key in `retidied`, if they
 // were taken for different pages when they were saved.
@@ -39,7 +40,9 @@ LinkIndexes is store.Indexes<Text, Link> {
       @retidied.add(today)
     }
 
-    if address.overlong_host_site(link.address.url) is some(site) { @overlong_host_site.add(site) }
+    if old_sites.overlong_host_site(link.address.url) is some(site) {
+      @overlong_host_site.add(site)
+    }
   }
 }
 
@@ -105,12 +108,12 @@ pub fn Ledger.candidate(self, id: Str, at: Moment) -> Candidate? {
   claim every link: Candidate { (result == some(link)) == (link.id == id and @had(link, at)) }
 
   standing = (try @standing_at(id, at)).pooled()
-  (site, other_site) = @links.read(id, link => (link.address.site, link.other_site()))
+  (site, hiding_alias) = @links.read(id, link => (link.address.site, link.hiding_alias()))
     else panic("a link is never removed")
   Candidate {
     id,
     site,
-    other_site,
+    hiding_alias,
     score: standing.score(at),
     aged_from: standing.aged_from,
     is_buried: standing.is_buried(),

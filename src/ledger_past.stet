@@ -25,7 +25,7 @@ spec fn Ledger.has_title(self, id: Str, title: Str) -> Bool {
 pub spec fn Ledger.had(self, link: Candidate, at: Moment) -> Bool {
   @links.row(link.id) is some(saved)
     and saved.address.site == link.site
-    and saved.other_site() == link.other_site
+    and saved.hiding_alias() == link.hiding_alias
     and any time: Moment {
       @is_latest(link.id, time, at)
         and @history.row((link.id, time)) is some(standing)

@@ -7,7 +7,7 @@ pub const site_limit = 3
 pub data Candidate {
   id: Text,
   site: Text,
-  other_site: Text? = none,  // Hiding this hides the link too. It has no part in the site limit.
+  hiding_alias: Text? = none,  // Hiding this hides the link too. It has no part in the site limit.
   score: Size,
   aged_from: Moment,
   is_buried: Bool = false,
@@ -19,7 +19,7 @@ pub fn Candidate.is_duplicate(self) -> Bool { @merged_into is not none }
 // Which of a reader's hidden sites hides this link, if any.
 pub fn Candidate.hidden_as(self, hidden: Set<Text>) -> Str? {
   if hidden.has(@site) { return @site }
-  if @other_site is some(other) and hidden.has(other) { other } else { none }
+  if @hiding_alias is some(alias) and hidden.has(alias) { alias } else { none }
 }
 
 pub fn Candidate.is_hidden(self, hidden: Set<Text>) -> Bool { @hidden_as(hidden) is not none }

@@ -1,5 +1,8 @@
-// Which site a host belongs to. Subdomains count as their parent, or a site could get round its
-// limit by making up new ones.
+// Which site a host belongs to today. Subdomains count as their parent, or a site could get round
+// its limit by making up new ones.
+//
+// Links and hides keep the site that they were saved with. So if a change here gives a host another
+// site, src/old_sites.stet has to tie the old name to the new one.
 
 // Registries that sell names one level below a country's code, as in example.co.uk.
 const country_registries: List<Text> = [
@@ -7,38 +10,39 @@ const country_registries: List<Text> = [
   "sch",
 ]
 
+// Other names under which unrelated owners register theirs.
+const other_registries: List<Text> = ["asn.au", "gouv.fr"]
+
 // Hosts that give each of their unrelated users a subdomain.
 const shared_hosts: List<Text> = [
   "bearblog.dev", "blogspot.com", "codeberg.page", "github.io", "gitlab.io", "itch.io",
   "neocities.org", "netlify.app", "pages.dev", "substack.com", "tumblr.com", "vercel.app",
-  "wordpress.com",
+  "wordpress.com", "workers.dev",
 ]
 
-// These are shared too, but each used to count as one site. Links that were saved then still have
-// it for their site, and members may still hide it.
-const split_sites: List<Text> = ["asn.au", "gouv.fr", "workers.dev"]
+// `host` is in lowercase. An IP address is a site of its own.
+pub fn of_host(host: Str) -> Text {
+  if Url.host_kind(host) is some(:name) { of_name(host) } else { host }
+}
 
-pub fn was_split(site: Str) -> Bool { split_sites.has(site) }
-
-// The site that this one used to be a part of, if any.
-pub fn split_from(site: Str) -> Str? {
-  parent = try site.cut('.').1
-  if was_split(parent) { parent } else { none }
+// The same, for a host that's taken to be a name.
+pub fn of_name(name: Str) -> Text {
+  labels = name.split('.').list()
+  suffix = labels.last_items(2).join(".")
+  if is_shared(suffix) { without_www(labels.last_items(3).join(".")) } else { suffix }
 }
 
 // Whether each name directly under this one has an owner of its own.
 pub fn is_shared(suffix: Str) -> Bool {
   (second_level, rest) = suffix.cut('.')
   shared_hosts.has(suffix)
-    or was_split(suffix)
+    or other_registries.has(suffix)
     or (rest?.size == 2 and country_registries.has(second_level))
 }
 
-// `name` is a host name in lowercase, and not an IP address.
-pub fn of_name(name: Str) -> Text {
-  labels = name.split('.').list()
-  suffix = labels.last_items(2).join(".")
-  if is_shared(suffix) { labels.last_items(3).join(".") } else { suffix }
+// `www.` is never an owner's name, except directly under a top-level domain, as in www.com.
+pub fn without_www(host: Str) -> Str {
+  if host.strip_prefix("www.") is some(rest) and rest.has('.') { rest } else { host }
 }
 
 test "a host's site is the name that its owner registered" {
@@ -50,6 +54,8 @@ test "a host's site is the name that its owner registered" {
     ("shop.co.com", "co.com"),
     ("docs.ann.github.io", "ann.github.io"),
     ("github.io", "github.io"),
+    ("english.www.gov.cn", "gov.cn"),
+    ("www.com", "www.com"),
     ("intranet", "intranet"),
   ] {
     expect of_name(name) == site
