@@ -194,10 +194,18 @@ test "an escaped separator makes a difference only in a fragment's own query" {
   }
 }
 
-test "a route has the identity that stored links were saved with" {
-  expect tidied("https://a.example/#!/kites/2?b=1").identity == "a.example?#%21/kites/2?b=1"
-  expect tidied("https://a.example/#/guide#install?b=1").identity
-    == "a.example?#/guide%23install?b=1"
+test "an address has the identity that stored links were saved with" {
+  for (written, identity) in [
+    ("", "a.example?"),
+    ("Kite_(toy)/?b=x+y&a#top", "a.example/Kite_%28toy%29?a=&b=x%20y"),
+    ("#page=3", "a.example?#page%3D3?"),
+    ("#!/kites/2?b=1", "a.example?#%21/kites/2?b=1"),
+    ("#/guide#install?b=1", "a.example?#/guide%23install?b=1"),
+    ("#/guide?b=1#install", "a.example?#/guide?b=1#install?"),
+    ("#/guide?b=c?#why?##end", "a.example?#/guide?b=c%3F#why%23%23end?"),
+  ] {
+    expect tidied("https://a.example/{written}").identity == identity
+  }
 }
 
 fn chooses_the_page(name: Str) -> Bool {
