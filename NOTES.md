@@ -36,8 +36,8 @@ None.
 - These don't make an address different: http or https, `www.`, the host's case or final dot, the
   usual port, `.` and `..` segments, a final slash, `index.html` or `index.htm`, percent escapes,
   the order of differently named parameters, and `?a` for `?a=`.
-- Tracking is the parameters that src/address.stet lists, and `;jsessionid=` in a path. A name such
-  as `ref` or `si` is kept, since it's only tracking on some sites.
+- Tracking is the parameters that src/address_noise.stet lists, and `;jsessionid=` in a path. A name
+  such as `ref` or `si` is kept, since it's only tracking on some sites.
 - Tracking may be set off by `&`, `;` or `&amp;`. The first parameter that's left loses any `&amp;`
   before it, and the others keep theirs, so `?utm_id=x&amp;v=1&amp;p=2` is `?v=1&amp;p=2`. A real
   parameter named `amp` stays, so a link that was saved as `?amp;v=1` is apart from `?v=1`.
