@@ -6,6 +6,7 @@ import server/scenarios { day }
 import ./address { tidied }
 import ./ledger { Submission }
 import ./model { Account, Action, Event }
+import ./standing { Penalty }
 
 // Returns the event as it was logged, at the time that the ledger gave it.
 fn do_something(edit ledger: Ledger, edit rng: random.Rng, now: Moment, merges: Bool) -> Event {
@@ -59,8 +60,7 @@ fn do_something(edit ledger: Ledger, edit rng: random.Rng, now: Moment, merges: 
       :undo_merge => ledger.undo_merge(tx, id)
       :correct_title(title) => ledger.correct_title(tx, id, title)
       :penalize(0) => ledger.set_penalty(tx, id, none)
-      :penalize(percent) =>
-        ledger.set_penalty(tx, id, score.Penalty { percent, reason: "", by: member })
+      :penalize(percent) => ledger.set_penalty(tx, id, Penalty { percent, reason: "", by: member })
     }
   } catch refusal {
     expect refusal.status == 404 or refusal.status == if action == :merge(id) { 400 } else { 409 }

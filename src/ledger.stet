@@ -13,7 +13,8 @@ import ./access
 import ./address { Address }
 import ./old_sites
 import ./ranking { Candidate }
-import ./score { BorrowedAge, Group, Merge, Penalty, SecondChance, Standing }
+import ./score
+import ./standing { BorrowedAge, Group, Merge, Penalty, SecondChance, Standing }
 
 // A link is as its first submission made it.
 pub data Link { address: Address, title: Text, submitted_by: Text, submitted_at: Moment }
@@ -114,7 +115,7 @@ pub fn Ledger.candidate(self, id: Str, at: Moment) -> Candidate? {
     id,
     site,
     hiding_alias,
-    score: standing.score(at),
+    score: score.of(standing, at),
     aged_from: standing.aged_from,
     is_buried: standing.is_buried(),
     merged_into: standing.merged_into?.id,

@@ -29,7 +29,7 @@ pub spec fn Ledger.had(self, link: Candidate, at: Moment) -> Bool {
     and any time: Moment {
       @is_latest(link.id, time, at)
         and @history.row((link.id, time)) is some(standing)
-        and link.score == standing.pooled().score_by_formula(at)
+        and link.score == score.by_formula(standing.pooled(), at)
         and link.aged_from == standing.pooled().aged_from
         and link.is_buried == (standing.penalty?.percent == 100)
         and link.merged_into == standing.merged_into?.id

@@ -8,7 +8,8 @@ import ./accounts
 import ./address
 import ./ledger { Ledger, Submission }
 import ./ranking { Candidate }
-import ./score { Merge, Penalty, SecondChance, Standing }
+import ./score
+import ./standing { Merge, Penalty, SecondChance, Standing }
 import ./state { database }
 import ./words { Line }
 
@@ -58,7 +59,7 @@ pub spec fn LinkView.is_as_of(self, ledger: Ledger, at: Moment) -> Bool {
         and @freshness == score.freshness_by_formula(standing.pooled().minutes_old(at))
         and @penalty == standing.penalty
         and @second_chance == standing.pooled().second_chance
-        and @score == standing.pooled().score_by_formula(at)
+        and @score == score.by_formula(standing.pooled(), at)
         and @merged_into == standing.merged_into
         and @duplicates == standing.group?.duplicates
         and @age_source == standing.group?.age?.duplicate
@@ -102,7 +103,7 @@ pub fn view_at(ledger: Ledger, id: Str, at: Moment) -> LinkView {
     freshness: score.freshness(standing.age_minutes(at)),
     penalty: standing.penalty,
     second_chance: standing.second_chance,
-    score: standing.score(at),
+    score: score.of(standing, at),
     merged_into: standing.merged_into,
     duplicates: standing.group?.duplicates,
     age_source: standing.group?.age?.duplicate,

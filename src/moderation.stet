@@ -7,7 +7,7 @@ import server/verbs { Verbs }
 import ./access
 import ./accounts
 import ./links
-import ./score { Penalty, PenaltyPercent }
+import ./standing { Penalty, PenaltyPercent }
 import ./state { database }
 import ./words { Line }
 

@@ -3,59 +3,7 @@
 // Past pages are worked out again each time that they're asked for, so changing a number here
 // changes them too. A new formula has to apply only from the time that it's released.
 
-import json { Json }
-
-// This is more votes than could be stored, and few enough that a score can't overflow.
-pub type Votes = Int where 0 <= it <= 1 << 40
-
-pub type PenaltyPercent = Int where 1 <= it <= 100
-
-// `by` is the moderator's name. The whole of a penalty is public.
-pub data Penalty is Json { percent: PenaltyPercent, reason: Text, by: Text }
-
-// A second chance starts a link's age again. `by` is the moderator's name.
-pub data SecondChance is Json { at: Moment, by: Text }
-
-// Makes a link a duplicate of the kept link `id`. `by` is the moderator's name.
-pub data Merge is Json { id: Text, by: Text, reason: Text, at: Moment }
-
-// A duplicate's age, which its kept link goes by.
-pub data BorrowedAge { duplicate: Text, aged_from: Moment, second_chance: SecondChance? }
-
-// What a kept link has from its duplicates.
-pub data Group {
-  duplicates: List<Text>,  // in the order that they were submitted
-  votes: Votes,            // the members who vote for the kept link or any of those
-  age: BorrowedAge?,       // none if the kept link goes by its own
-}
-
-// All that can change about a link. Apart from `group`, it's all the link's own.
-pub data Standing {
-  votes: Votes,
-  aged_from: Moment,
-  penalty: Penalty? = none,
-  second_chance: SecondChance? = none,
-  merged_into: Merge? = none,
-  group: Group? = none,  // Only a kept link has one.
-  corrected_title: Text? = none,
-}
-
-pub fn Standing.duplicates(self) -> List<Text> { @group?.duplicates else [] }
-
-// The standing that a link is shown and ranked by. A kept link has its group's votes and age.
-pub fn Standing.pooled(take self) -> Standing {
-  group = @group else return self
-  age = group.age else return Standing { ..self, votes: group.votes }
-  Standing {
-    ..self,
-    votes: group.votes,
-    aged_from: age.aged_from,
-    second_chance: age.second_chance,
-  }
-}
-
-// A buried link stays off the front page, even when there's room for one that scores nothing.
-pub fn Standing.is_buried(self) -> Bool { @penalty?.percent == 100 }
+import ./standing { Standing, Votes }
 
 const full_freshness = 10_000
 const minutes_in_day = 1440
@@ -73,27 +21,19 @@ pub fn freshness(age_minutes: Size) -> Int {
   full_freshness * minutes_in_day * minutes_in_day / span / span  // The square could overflow.
 }
 
-pub fn Standing.age_minutes(self, at: Moment) -> Size {
-  require at >= @aged_from
+pub fn of(standing: Standing, at: Moment) -> Size {
+  require at >= standing.aged_from
+  claim 0 <= result <= standing.votes * 10_000
+  claim result == by_formula(standing, at)
 
-  (at - @aged_from).seconds() / 60
-}
-
-pub fn Standing.score(self, at: Moment) -> Size {
-  require at >= @aged_from
-  claim 0 <= result <= @votes * 10_000
-  claim result == @score_by_formula(at)
-
-  @votes * freshness(@age_minutes(at)) * (100 - (@penalty?.percent else 0)) / 100
+  percent_off = standing.penalty?.percent else 0
+  standing.votes * freshness(standing.age_minutes(at)) * (100 - percent_off) / 100
 }
 
 // The formula in README.md. Past pages depend on every number in it.
-pub spec fn Standing.score_by_formula(self, at: Moment) -> Int {
-  @votes * freshness_by_formula(@minutes_old(at)) * (100 - (@penalty?.percent else 0)) / 100
-}
-
-pub spec fn Standing.minutes_old(self, at: Moment) -> Int {
-  max((at - @aged_from).micros(), 0) / 60_000_000
+pub spec fn by_formula(standing: Standing, at: Moment) -> Int {
+  percent_off = standing.penalty?.percent else 0
+  standing.votes * freshness_by_formula(standing.minutes_old(at)) * (100 - percent_off) / 100
 }
 
 pub spec fn freshness_by_formula(minutes: Int) -> Int {
@@ -104,7 +44,7 @@ pub spec fn freshness_by_formula(minutes: Int) -> Int {
 
 pub proof fn age_never_raises_a_score(standing: Standing, earlier: Moment, later: Moment) {
   require standing.aged_from <= earlier <= later
-  claim standing.score(later) <= standing.score(earlier)
+  claim of(standing, later) <= of(standing, earlier)
 
   (younger, older) = (standing.age_minutes(earlier), standing.age_minutes(later))
   freshness_only_falls(younger, older)
@@ -133,10 +73,10 @@ proof fn quotient_falls(large: Int, small: Int, short: Int, long: Int) {
 
 pub proof fn a_faded_link_scores_nothing(standing: Standing, at: Moment) {
   require at - standing.aged_from >= faded_age
-  claim standing.score(at) == 0
+  claim of(standing, at) == 0
 }
 
 pub proof fn a_vote_never_lowers_a_score(standing: Standing, votes: Votes, at: Moment) {
   require standing.aged_from <= at, votes >= standing.votes
-  claim Standing { ..standing, votes }.score(at) >= standing.score(at)
+  claim of(Standing { ..standing, votes }, at) >= of(standing, at)
 }

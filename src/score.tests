@@ -1,3 +1,5 @@
+import ./standing { Penalty }
+
 const start = Moment.from_seconds(1_800_000_000)
 
 // Past pages depend on these exact numbers.
@@ -13,15 +15,15 @@ test "a score fades with age" {
     (24h * 99 + 1m, 0),
     (24h * 365 * 10_000, 0),
   ] {
-    expect standing.score(start + age) == expected
+    expect of(standing, start + age) == expected
   }
 }
 
 test "a link with no votes scores nothing" {
-  expect Standing { votes: 0, aged_from: start }.score(start) == 0
+  expect of(Standing { votes: 0, aged_from: start }, start) == 0
 }
 
 test "a penalty takes its share off, rounding the score down" {
   penalty = Penalty { percent: 33, reason: "Off topic", by: "ann" }
-  expect Standing { votes: 3, aged_from: start, penalty }.score(start + 1m) == 20_071
+  expect of(Standing { votes: 3, aged_from: start, penalty }, start + 1m) == 20_071
 }
