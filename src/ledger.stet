@@ -4,7 +4,7 @@
 // The ledger has its own clock, which follows the machine's but never goes back. Each change to a
 // link moves that clock on, and adds the link's new standing to the history at the new time. So
 // the history up to any time that the clock has reached is final.
-part ledger_groups, ledger_past
+part ledger_groups, ledger_past, ledger_validity, ledger_effects
 
 import error
 import server/saved_state { Tx }

@@ -10,22 +10,6 @@ fn refuse_duplicate(standing: Standing) {
   }
 }
 
-// Every link that was recorded again kept its own title, age, penalty and second chance.
-pub spec fn Ledger.only_regrouped(self, before: Ledger) -> Bool {
-  every id: Text {
-    every time: Moment {
-      @history.row((id, time)) == before.history.row((id, time))
-        or (@history.row((id, time)) is some(standing) and any earlier: Standing {
-          before.stood(id, before.now, earlier)
-            and standing.corrected_title == earlier.corrected_title
-            and standing.aged_from == earlier.aged_from
-            and standing.penalty == earlier.penalty
-            and standing.second_chance == earlier.second_chance
-        })
-    }
-  }
-}
-
 // Makes link `id` a duplicate of link `into`. Does nothing if it already is.
 pub fn Ledger.merge(edit self, tx: Tx, id: Str, into: Str, reason: Str, moderator_name: Str) {
   claim identical(@votes, old @votes)
