@@ -1,4 +1,4 @@
-// The routes for submitting links, voting for them and reading them.
+// The routes for submitting links, voting for them and reading them, and how replies show a link.
 import error
 import json { Json }
 import server/http { Anyone, Request, Response, SignedIn }
@@ -113,7 +113,7 @@ pub fn view_at(ledger: Ledger, id: Str, at: Moment) -> LinkView {
 type WrittenUrl = Text where it.size <= 2048
 data SentLink is Json { url: WrittenUrl, title: Line }
 
-// Responds with 201 for a new link, and 200 if the submission was merged into an earlier one.
+// Responds with 201 for a new link, and 200 for a repeat of an earlier submission.
 fn submit(caller: SignedIn<Text>, request: Request, sent: SentLink) -> Response {
   tidied = error.check_field(
     "url",

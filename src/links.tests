@@ -21,7 +21,7 @@ test "a submission needs a member, a title and a web address" {
   })
 }
 
-test "another spelling is merged into the first submission" {
+test "another spelling is a repeat of the first submission" {
   with_server(() => {
     first = scene.submit(sign_up("ann"), "https://example.com/kites?utm_source=x", "Kites")
     second = scene.submit(sign_up("bo"), "http://www.example.com/kites/", "Look at this")
