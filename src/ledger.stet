@@ -4,7 +4,7 @@
 // The ledger has its own clock, which follows the machine's but never goes back. Each change to a
 // link moves that clock on, and adds the link's new standing to the history at the new time. So
 // the history up to any time that the clock has reached is final.
-part ledger_groups, ledger_past, ledger_validity, ledger_effects
+part ledger_groups, ledger_rules, ledger_past, ledger_validity, ledger_effects
 
 import error
 import server/saved_state { Tx }
@@ -366,120 +366,4 @@ pub fn Ledger.correct_title(edit self, tx: Tx, id: Str, title: Str) {
   kept = @standing_in_group(merge.id)
   @record(tx, id, corrected)
   @record_too(merge.id, kept)
-}
-
-pub fn Ledger.check_rules(self, before: Ledger, edit tx: Tx) {
-  Ledger { now, links, votes, history } = self  // A new table won't compile until it's listed here.
-
-  kept_clock = tx.keeps_rule("the clock never goes back", now >= before.now)
-  proved require kept_clock
-
-  kept_links =
-    tx.keeps_rule("a link is never edited or removed", links.all_old_rows(before.links, _ => false))
-  proved require kept_links
-
-  past_is_final = history.all_changes(before.history, ((_, at), earlier, _) => {
-    earlier is none and before.now < at <= now
-  })
-
-  kept_past_is_final =
-    tx.keeps_rule("the history is only added to, and never in the past", past_is_final)
-  proved require kept_past_is_final
-
-  own_votes = votes.all_changes(before.votes, ((_, member), _, _) => member == tx.user_id)
-  kept_own_votes = tx.keeps_rule("a member can change only their own votes", own_votes)
-  proved require kept_own_votes
-
-  // A link has at most one row in `votes` for each member, so these are counts of members.
-  votes_add_up = votes.all_changes(before.votes, ((id, _), _, _) => {
-    history.get((id, now))?.votes == votes.count_under(id)
-  })
-    and history.all_changes(before.history, ((id, _), _, standing) => {
-      standing?.votes == votes.count_under(id)
-    })
-
-  kept_votes_add_up =
-    tx.keeps_rule("a link's votes are the number of members who vote for it", votes_add_up)
-  proved require kept_votes_add_up
-
-  only_moderators = access.is_moderator(tx)
-    or history.all_changes(before.history, ((id, at), _, row) => {
-      earlier = before.standing_at(id, before.now) else Standing { votes: 0, aged_from: at }
-      row is some(standing) and without_votes(standing) == without_votes(earlier)
-    })
-
-  kept_only_moderators =
-    tx.keeps_rule("only a moderator can change more of a link than its votes", only_moderators)
-  proved require kept_only_moderators
-
-  // This binds moderators too, whom the last rule lets off.
-  one_second_chance = history.all_changes(before.history, ((id, at), _, row) => {
-    earlier = before.standing_at(id, before.now) else Standing { votes: 0, aged_from: at }
-    row is some(standing) and keeps_its_age(earlier, standing, at)
-  })
-
-  kept_one_second_chance =
-    tx.keeps_rule("a link's age starts again only at its one second chance", one_second_chance)
-  proved require kept_one_second_chance
-
-  votes_stay_put = votes.all_changes(before.votes, (_, _, _) => false)
-    or history.all_changes(before.history, ((id, _), _, standing) => {
-      standing?.merged_into == before.standing_at(id, before.now)?.merged_into
-    })
-
-  kept_votes_stay_put = tx.keeps_rule("neither a merge nor an undo changes a vote", votes_stay_put)
-  proved require kept_votes_stay_put
-
-  keeps_titles = history.all_changes(before.history, ((id, _), _, standing) => {
-    standing?.corrected_title == before.standing_at(id, before.now)?.corrected_title
-  })
-
-  only_titles = votes.all_changes(before.votes, (_, _, _) => false)
-    and history.all_changes(before.history, ((id, _), _, row) => {
-      earlier = before.standing_at(id, before.now) else return false
-      row is some(standing) and keeps_all_but_its_title(earlier, standing)
-    })
-
-  kept_only_titles =
-    tx.keeps_rule("correcting a title changes nothing else", keeps_titles or only_titles)
-  proved require kept_only_titles
-
-  groups_agree = history.all_changes(before.history, ((id, at), _, row) => {
-    earlier = before.standing_at(id, before.now) else Standing { votes: 0, aged_from: at }
-    at == now and row is some(standing) and @agrees_with_its_group(id, earlier, standing)
-  })
-
-  tx.guard_rule("a kept link and its duplicates name each other", groups_agree)
-
-  groups_add_up = history.all_changes(before.history, ((id, _), _, row) => {
-    row is some(standing) and standing.group == @group_of(id, standing.duplicates())
-  })
-
-  tx.guard_rule("a kept link has its group's votes and age", groups_add_up)
-
-  // The proofs about pages start from these two.
-  if not tx.skips_proof {
-    proved require @continues(before)
-    prove if before.is_valid() { @has_valid_starts() }
-    prove if before.is_valid() { @keeps_ages_lent(before) }
-    proof groups_stay_valid(before, self)
-    proved require if before.is_valid() { @is_valid() }
-  }
-}
-
-fn without_votes(standing: Standing) -> Standing {
-  Standing { ..standing, votes: 0, group: standing.group.map(group => Group { ..group, votes: 0 }) }
-}
-
-// This leaves out the count of its own votes, which `votes_add_up` ties to the votes themselves.
-fn keeps_all_but_its_title(earlier: Standing, standing: Standing) -> Bool {
-  earlier == Standing { ..standing, corrected_title: earlier.corrected_title, votes: earlier.votes }
-}
-
-fn keeps_its_age(earlier: Standing, standing: Standing, at: Moment) -> Bool {
-  if standing.second_chance == earlier.second_chance {
-    standing.aged_from == earlier.aged_from
-  } else {
-    earlier.second_chance is none and standing.second_chance?.at == at and standing.aged_from == at
-  }
 }

@@ -141,22 +141,6 @@ fn Ledger.voters_for(self, id: Str) -> List<Text> {
   @votes.all().under(id).keys().map(((_, member)) => member)
 }
 
-// Whether a link's new standing fits the rest of its group, and of one that it has just left. A
-// change to a duplicate has to record its kept link too.
-fn Ledger.agrees_with_its_group(self, id: Str, earlier: Standing, standing: Standing) -> Bool {
-  if earlier.merged_into is some(merge) and not @history.has((merge.id, @now)) { return false }
-  if standing.merged_into is some(merge) {
-    kept = @history.get((merge.id, @now)) else return false
-    if standing.group is not none or not kept.duplicates().has(id) { return false }
-  }
-
-  if standing.group?.age is some(age) and not @is_merged_into(age.duplicate, id) { return false }
-  duplicates = standing.duplicates()
-  (earlier.duplicates() + duplicates).all(
-    other => duplicates.has(other) == @is_merged_into(other, id)
-  )
-}
-
 fn Ledger.is_merged_into(self, id: Str, kept_id: Str) -> Bool {
   @standing_at(id, @now)?.merged_into?.id == kept_id
 }
