@@ -101,8 +101,13 @@ pub fn Ledger.standing_at(self, id: Str, at: Moment) -> Standing? {
   standing
 }
 
-// Fails with 404 if there's no such link.
+// A link's own standing now. Fails with 404 if there's no such link.
 fn Ledger.standing(self, id: Str) -> Standing { error.found(@standing_at(id, @now)) }
+
+// The same, for a link that's known to exist because its group names it.
+fn Ledger.known_standing(self, id: Str) -> Standing {
+  @standing_at(id, @now) else panic("a group's links are never removed")
+}
 
 // Returns none if there was no such link at that time.
 pub fn Ledger.candidate(self, id: Str, at: Moment) -> Candidate? {
@@ -198,14 +203,33 @@ fn Ledger.next_time(self, tx: Tx) -> Moment {
   time
 }
 
-fn Ledger.record(edit self, tx: Tx, id: Str, standing: Standing) {
+// Begins a change by adding this standing to the history. Its `votes` are ignored, and the link's
+// own are counted afresh, so that no caller can save a wrong count.
+fn Ledger.count_and_record(edit self, tx: Tx, id: Str, standing: Standing) {
   @now = @next_time(tx)
-  @record_too(id, standing)
+  @count_and_record_too(id, standing)
 }
 
-// All the links that one change touches are recorded at one time, so no page shows half of it.
-fn Ledger.record_too(edit self, id: Str, standing: Standing) {
+// The same for a further link of that change. All are recorded at one time, so that no page shows
+// half of a change.
+fn Ledger.count_and_record_too(edit self, id: Str, standing: Standing) {
   @history.insert((id, @now), Standing { ..standing, votes: @votes.count_under(id) })
+}
+
+// A change to a duplicate has to record its kept link too. Counting a group's voters is slow, so
+// that's only done if its votes have changed.
+fn Ledger.record_with_kept_link(
+  edit self,
+  tx: Tx,
+  id: Str,
+  standing: Standing,
+  votes_changed: Bool,
+) {
+  kept_id = standing.merged_into?.id else id
+  var kept = if standing.merged_into is none { standing } else { @known_standing(kept_id) }
+  if votes_changed { kept = @with_group_recounted(kept_id, kept) }
+  @count_and_record(tx, kept_id, kept)
+  if standing.merged_into is not none { @count_and_record_too(id, standing) }
 }
 
 // A link that was saved with this identity comes first, and then the oldest that has it today.
@@ -254,7 +278,7 @@ pub fn Ledger.submit(edit self, tx: Tx, new_id: Str, submission: Submission) -> 
   submitted_at = @next_time(tx)
   @links.insert(new_id, Link { address, title, submitted_by: member_name, submitted_at })
   @votes.put((new_id, tx.user_id), Vote {})
-  @record(tx, new_id, Standing { votes: 1, aged_from: submitted_at })
+  @count_and_record(tx, new_id, Standing { votes: 1, aged_from: submitted_at })
   new_id
 }
 
@@ -267,10 +291,7 @@ pub fn Ledger.vote(edit self, tx: Tx, id: Str) {
   standing = @standing(id)
   if @votes.has((id, tx.user_id)) { return }
   @votes.insert((id, tx.user_id), Vote {})
-  merge = standing.merged_into else return @record(tx, id, @recounted(id, standing))
-  kept = @recounted(merge.id, @standing_in_group(merge.id))
-  @record(tx, id, standing)
-  @record_too(merge.id, kept)
+  @record_with_kept_link(tx, id, standing, votes_changed: true)
 }
 
 // Removes the member's votes from every link of this one's group. Does nothing if they have none.
@@ -280,7 +301,7 @@ pub fn Ledger.withdraw_vote(edit self, tx: Tx, id: Str) {
   claim if succeeds {
     top = (old self).kept_id(id)
     @votes.row((top, tx.user_id)) is none
-      and every other in (old self).standing_in_group(top).duplicates() {
+      and every other in (old self).known_standing(top).duplicates() {
         @votes.row((other, tx.user_id)) is none
       }
   }
@@ -288,11 +309,11 @@ pub fn Ledger.withdraw_vote(edit self, tx: Tx, id: Str) {
   claim @only_withdrew(old self, tx.user_id)
 
   kept_id = @kept_id(id)
-  kept = @standing_in_group(kept_id)
+  kept = @known_standing(kept_id)
   if id != kept_id and not kept.duplicates().has(id) { panic("a kept link lists its duplicates") }
   duplicates = kept.duplicates()
     .filter(duplicate => @votes.has((duplicate, tx.user_id)))
-    .map(duplicate => (duplicate, @standing_in_group(duplicate)))
+    .map(duplicate => (duplicate, @known_standing(duplicate)))
   if duplicates.is_empty() and not @votes.has((kept_id, tx.user_id)) { return }
 
   @now = @next_time(tx)
@@ -316,14 +337,14 @@ fn Ledger.remove_vote(edit self, id: Str, member: Str, standing: Standing) {
   claim @lost_one_vote(old self, id, member, standing)
 
   @votes.remove((id, member))
-  @record_too(id, @recounted(id, standing))
+  @count_and_record_too(id, @with_group_recounted(id, standing))
 }
 
 // Replaces the link's penalty, or lifts it.
 pub fn Ledger.set_penalty(edit self, tx: Tx, id: Str, penalty: Penalty?) {
   standing = @standing(id)
   refuse_duplicate(standing)
-  if standing.penalty != penalty { @record(tx, id, Standing { ..standing, penalty }) }
+  if standing.penalty != penalty { @count_and_record(tx, id, Standing { ..standing, penalty }) }
 }
 
 pub fn Ledger.grant_second_chance(edit self, tx: Tx, id: Str, moderator_name: Str) {
@@ -338,7 +359,7 @@ pub fn Ledger.grant_second_chance(edit self, tx: Tx, id: Str, moderator_name: St
 
   // It's now the only link of its group that has had one, so it goes by its own age.
   group = standing.group.map(group => Group { ..group, age: none })
-  @record(tx, id, Standing { ..standing, aged_from: at, second_chance, group })
+  @count_and_record(tx, id, Standing { ..standing, aged_from: at, second_chance, group })
 }
 
 // Does nothing if the link already has this title. A correction goes in the history, so that past
@@ -360,10 +381,5 @@ pub fn Ledger.correct_title(edit self, tx: Tx, id: Str, title: Str) {
   if link.title_with(standing) == title { return }
 
   corrected = Standing { ..standing, corrected_title: title }
-  merge = standing.merged_into else return @record(tx, id, corrected)
-
-  // A change to a duplicate has to record its kept link too.
-  kept = @standing_in_group(merge.id)
-  @record(tx, id, corrected)
-  @record_too(merge.id, kept)
+  @record_with_kept_link(tx, id, corrected, votes_changed: false)
 }

@@ -47,7 +47,7 @@ test "the past can't be changed" {
 test "a member can change only their own votes" {
   expect breaks("their own", (ledger, tx) => {
     ledger.votes.remove(("kites", "ann"))
-    ledger.record(tx, "kites", ledger.standing("kites"))
+    ledger.count_and_record(tx, "kites", ledger.standing("kites"))
   })
 }
 
@@ -70,7 +70,7 @@ test "only a moderator can grant a second chance" {
 
 test "not even a moderator can restart a link's age without a second chance" {
   expect breaks("one second chance", access.moderator, (ledger, tx) => {
-    ledger.record(tx, "kites", Standing { ..ledger.standing("kites"), aged_from: tx.now })
+    ledger.count_and_record(tx, "kites", Standing { ..ledger.standing("kites"), aged_from: tx.now })
   })
 }
 
@@ -108,21 +108,25 @@ test "neither a merge nor an undo can bring a vote with it" {
 test "a merge or an undo can't be made on one side only" {
   expect breaks("name each other", access.moderator, (ledger, tx) => {
     merged_into = ledger.standing("bends").merged_into
-    ledger.record(tx, "kites", Standing { ..ledger.standing("kites"), merged_into })
-    ledger.record_too("knots", ledger.standing("knots"))
+    ledger.count_and_record(tx, "kites", Standing { ..ledger.standing("kites"), merged_into })
+    ledger.count_and_record_too("knots", ledger.standing("knots"))
   })
 
   id = each("knots", "bends")
   expect breaks("name each other", access.moderator, (ledger, tx) => {
-    ledger.record(tx, id, Standing { ..ledger.standing(id), merged_into: none, group: none })
+    ledger.count_and_record(tx, id, Standing {
+      ..ledger.standing(id),
+      merged_into: none,
+      group: none,
+    })
   })
 }
 
 test "a kept link can't miss a vote for its duplicate" {
   expect breaks("group's votes", (ledger, tx) => {
     ledger.votes.insert(("bends", "bo"), Vote {})
-    ledger.record(tx, "bends", ledger.standing("bends"))
-    ledger.record_too("knots", ledger.standing("knots"))
+    ledger.count_and_record(tx, "bends", ledger.standing("bends"))
+    ledger.count_and_record_too("knots", ledger.standing("knots"))
   })
 }
 
@@ -141,7 +145,7 @@ test "a correction can't bring a vote or a penalty with it, even for another lin
   expect breaks("nothing else", access.moderator, (ledger, tx) => {
     penalty = Penalty { percent: 50, reason: "Off topic", by: "bo" }
     ledger.correct_title(tx, "kites", "Box kites")
-    ledger.record_too("knots", Standing { ..ledger.standing("knots"), penalty })
+    ledger.count_and_record_too("knots", Standing { ..ledger.standing("knots"), penalty })
   })
 }
 

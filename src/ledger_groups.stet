@@ -40,10 +40,10 @@ pub fn Ledger.merge(edit self, tx: Tx, id: Str, into: Str, reason: Str, moderato
   duplicates.push(id)
   duplicates.sort_by(other => @link(other)?.submitted_at else panic("a link is never removed"))
   merged_into = Merge { id: into, by: moderator_name, reason, at: @next_time(tx) }
-  @record(tx, id, Standing { ..standing, merged_into })
+  @count_and_record(tx, id, Standing { ..standing, merged_into })
   group = @group_of(into, duplicates)
   spec borrowed = group?.age
-  @record_too(into, Standing { ..kept, group })
+  @count_and_record_too(into, Standing { ..kept, group })
 
   // The kept link's new row leaves the duplicate's as it was.
   prove if borrowed is some(age) { @lends(age, into, @now) }
@@ -58,19 +58,14 @@ pub fn Ledger.undo_merge(edit self, tx: Tx, id: Str) {
 
   standing = @standing(id)
   merge = standing.merged_into else return
-  kept = @standing_in_group(merge.id)
-  @record(tx, id, Standing { ..standing, merged_into: none })
+  kept = @known_standing(merge.id)
+  @count_and_record(tx, id, Standing { ..standing, merged_into: none })
   group = @group_of(merge.id, kept.duplicates().filter(other => other != id))
-  @record_too(merge.id, Standing { ..kept, group })
+  @count_and_record_too(merge.id, Standing { ..kept, group })
 }
 
 // The link that stands for this one, which is itself unless it's a duplicate.
 pub fn Ledger.kept_id(self, id: Str) -> Text { @standing(id).merged_into?.id else id }
-
-// For an id that was saved in another link's standing.
-fn Ledger.standing_in_group(self, id: Str) -> Standing {
-  @standing_at(id, @now) else panic("a group's links are never removed")
-}
 
 fn Ledger.group_of(self, kept_id: Str, duplicates: [Text]) -> Group? {
   if duplicates.is_empty() { return none }
@@ -88,19 +83,19 @@ fn Ledger.borrowed_age(self, kept_id: Str, duplicates: [Text]) -> BorrowedAge? {
   }
 
   claim if result is some(age) {
-    age.second_chance == @standing_in_group(age.duplicate).second_chance
+    age.second_chance == @known_standing(age.duplicate).second_chance
   }
 
   claim {
-    chosen = @standing_in_group(result?.duplicate else kept_id)
-    sets_age_before(chosen, @standing_in_group(kept_id))
-      and every id in duplicates { sets_age_before(chosen, @standing_in_group(id)) }
+    chosen = @known_standing(result?.duplicate else kept_id)
+    sets_age_before(chosen, @known_standing(kept_id))
+      and every id in duplicates { sets_age_before(chosen, @known_standing(id)) }
   }
 
-  duplicate = try duplicates.min_by(id => age_order(@standing_in_group(id)))
-  standing = @standing_in_group(duplicate)
+  duplicate = try duplicates.min_by(id => age_order(@known_standing(id)))
+  standing = @known_standing(duplicate)
   if standing.merged_into?.id != kept_id { panic("a duplicate names its kept link") }
-  if age_order(@standing_in_group(kept_id)) <= age_order(standing) { return none }
+  if age_order(@known_standing(kept_id)) <= age_order(standing) { return none }
   BorrowedAge { duplicate, aged_from: standing.aged_from, second_chance: standing.second_chance }
 }
 
@@ -117,7 +112,7 @@ fn age_order(standing: Standing) -> (Bool, Moment) {
 }
 
 // Brings the votes of a kept link's group up to date.
-fn Ledger.recounted(self, id: Str, take standing: Standing) -> Standing {
+fn Ledger.with_group_recounted(self, id: Str, take standing: Standing) -> Standing {
   group = standing.group else return standing
   Standing { ..standing, group: Group { ..group, votes: @group_voters(id, group.duplicates).size } }
 }
