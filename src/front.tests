@@ -91,7 +91,7 @@ test "every page agrees with the model, at the time and ever after" (seed: u32, 
     (nearby, hidden) = (at - gaps[rng.below(gaps.size)] - 1us, ["site{rng.below(12)}.example"])
     expect scored(ledger, nearby, hidden) == model.page(log, nearby, hidden)
     expect entries_at(ledger, nearby, Set.of(hidden))
-        .map(entry => (entry.hidden_above, entry.crowded_above))
+        .map(entry => (entry.counts.hidden, entry.counts.crowded))
       == model.passed(log, nearby, hidden)
   }
 }

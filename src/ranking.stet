@@ -24,9 +24,20 @@ pub fn Candidate.hidden_as(self, hidden: Set<Text>) -> Str? {
 
 pub fn Candidate.is_hidden(self, hidden: Set<Text>) -> Bool { @hidden_as(hidden) is not none }
 
-// The counts are of links that would be above this one, but for the reader's hidden sites and the
-// limit on a site.
-pub data Entry { link: Candidate, hidden_above: Int, crowded_above: Int }
+// A link that has a place. What's counted with it depends on whether the page is finished.
+pub data Placed<Counts> { link: Candidate, counts: Counts }
+
+// The links that would be above an entry, but for the reader's hidden sites or the limit on a site.
+pub data Passed { hidden: Int, crowded: Int }
+
+// A place on a finished page.
+pub type Entry = Placed<Passed>
+
+// How many links have come so far with one score.
+pub data Seen { hidden: Int = 0, unhidden: Int = 0 }
+
+// A place that a later link may still take. It counts the newer links that tie with it.
+pub type Contender = Placed<Seen>
 
 pub type Absence = merged | buried | hidden_site | site_limit | page_full
 
@@ -45,14 +56,18 @@ pub spec fn ranks_no_lower(a: Candidate, b: Candidate) -> Bool {
 }
 
 // The link is on the page, or every place that it could take went to a better one.
-pub spec fn is_placed_or_beaten(link: Candidate, entries: [Entry]) -> Bool {
+pub spec fn is_placed_or_beaten<Counts>(link: Candidate, entries: [Placed<Counts>]) -> Bool {
   entries.any(entry => entry.link == link)
     or entries.count(entry => entry.link.site == link.site and ranks_no_lower(entry.link, link))
       >= 3
     or entries.count(entry => ranks_no_lower(entry.link, link)) >= 30
 }
 
-pub spec fn is_treated_fairly(link: Candidate, entries: [Entry], hidden: Set<Text>) -> Bool {
+pub spec fn is_treated_fairly<Counts>(
+  link: Candidate,
+  entries: [Placed<Counts>],
+  hidden: Set<Text>,
+) -> Bool {
   link.is_duplicate()
     or link.is_buried
     or link.is_hidden(hidden)
@@ -62,7 +77,7 @@ pub spec fn is_treated_fairly(link: Candidate, entries: [Entry], hidden: Set<Tex
 fn outranks(a: Candidate, b: Candidate) -> Bool { (a.score, a.aged_from) > (b.score, b.aged_from) }
 
 // The highest score goes first, and the newer link wins a tie.
-pub spec fn is_page(entries: [Entry]) -> Bool {
+pub spec fn is_page(entries: [Contender]) -> Bool {
   entries.size <= 30
     and (every site: Text { entries.count(entry => entry.link.site == site) <= 3 })
     and every j in 0..entries.size {
@@ -71,7 +86,7 @@ pub spec fn is_page(entries: [Entry]) -> Bool {
 }
 
 // The entry that `link` has to beat to get on the page, or none if there's room for it.
-fn rival_of(entries: [Entry], link: Candidate) -> Int? {
+fn rival_of(entries: [Contender], link: Candidate) -> Int? {
   if entries.count(entry => entry.link.site == link.site) >= site_limit {
     return entries.find_last_where(entry => entry.link.site == link.site)
   }
@@ -80,7 +95,7 @@ fn rival_of(entries: [Entry], link: Candidate) -> Int? {
 }
 
 // Puts the newcomer on the page if there's room, or else in the place of a rival that it beats.
-fn offer_place(edit entries: List<Entry>, newcomer: Entry) {
+fn offer_place(edit entries: List<Contender>, newcomer: Contender) {
   proved require is_page(entries)
   claim is_page(entries)
   claim every entry in entries { entry == newcomer or (old entries).has(entry) }
@@ -123,15 +138,9 @@ fn offer_place(edit entries: List<Entry>, newcomer: Entry) {
   entries.sort_by(entry => (-entry.link.score, -entry.link.aged_from.micros()))
 }
 
-data Seen { hidden: Int = 0, unhidden: Int = 0 }
-
 // The best page for the links that it has been given. It only counts the others, so that a flood of
 // them can't use up a request's memory.
-pub type Ranking {
-  // Until `finish`, an entry's counts are of all the newer links that have its score.
-  pub readonly best: List<Entry> = [],
-  seen_by_score: Map<Size, Seen> = Map(),
-}
+pub type Ranking { pub readonly best: List<Contender> = [], seen_by_score: Map<Size, Seen> = Map() }
   claim is_page(@best)
 
 pub fn Ranking.empty() -> Ranking { Ranking {} }
@@ -162,37 +171,35 @@ pub fn Ranking.with_link(take self, link: Candidate, hidden: Set<Text>) -> Ranki
   }
 
   Ranking { best, seen_by_score } = take self
-  var entries = best, counts = seen_by_score
-  edit seen = counts.get_or_insert(link.score, Seen {})
+  var entries = best, by_score = seen_by_score
+  edit seen = by_score.get_or_insert(link.score, Seen {})
   if link.is_hidden(hidden) {
     seen.hidden += 1
   } else {
-    offer_place(edit entries, Entry {
-      link,
-      hidden_above: seen.hidden,
-      crowded_above: seen.unhidden,
-    })
-
+    offer_place(edit entries, Contender { link, counts: seen })
     seen.unhidden += 1
   }
 
-  Ranking { best: entries, seen_by_score: counts }
+  Ranking { best: entries, seen_by_score: by_score }
 }
 
 pub fn Ranking.finish(self) -> List<Entry> {
   claim result.size == @best.size and every i, entry in result { entry.link == @best[i].link }
 
   var entries = List<Entry>()
-  for index, entry in @best {
-    var hidden_above = entry.hidden_above, unhidden_above = entry.crowded_above
+  for index, contender in @best {
+    // The links above it are the newer ones that tie with it, and all that score more.
+    var above = contender.counts
     for score, seen in @seen_by_score {
-      if score > entry.link.score {
-        hidden_above += seen.hidden
-        unhidden_above += seen.unhidden
+      if score > contender.link.score {
+        above.hidden += seen.hidden
+        above.unhidden += seen.unhidden
       }
     }
 
-    entries.push(Entry { link: entry.link, hidden_above, crowded_above: unhidden_above - index })
+    // Of those that aren't hidden, `index` are on the page, and the rest were crowded out.
+    passed = Passed { hidden: above.hidden, crowded: above.unhidden - index }
+    entries.push(Entry { link: contender.link, counts: passed })
   }
 
   entries

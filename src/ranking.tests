@@ -20,7 +20,7 @@ test "the highest score is first, and the newer link wins a tie" {
 test "a site's best three links are shown, and others move up" {
   entries = rank(List.filled_by(5, i => candidate(i, "a", 10 + i)) + [candidate(5, "b", 1)], Set())
   expect ids(entries) == "4 3 2 5"
-  expect entries.map(entry => entry.crowded_above) == [0, 0, 0, 2]
+  expect entries.map(entry => entry.counts.crowded) == [0, 0, 0, 2]
 }
 
 test "a page has the best 30 links" {

@@ -3,7 +3,7 @@ part of ranking
 
 // A rival is the last of a full site or a full page, so all of those beat whatever it beats.
 proof fn the_last_of_a_full_group_beats(
-  entries: [Entry],
+  entries: [Contender],
   rival: Int,
   newcomer: Candidate,
   link: Candidate,
@@ -18,7 +18,12 @@ proof fn the_last_of_a_full_group_beats(
   }
 }
 
-proof fn replacing_a_rival_is_fair(entries: [Entry], rival: Int, newcomer: Entry, link: Candidate) {
+proof fn replacing_a_rival_is_fair(
+  entries: [Contender],
+  rival: Int,
+  newcomer: Contender,
+  link: Candidate,
+) {
   require is_page(entries), rival_of(entries, newcomer.link) == some(rival)
   require ranks_no_lower(newcomer.link, entries[rival].link)
   require link == newcomer.link or is_placed_or_beaten(link, entries)
@@ -31,7 +36,7 @@ proof fn replacing_a_rival_is_fair(entries: [Entry], rival: Int, newcomer: Entry
 }
 
 // The counts on a page's entries make no difference to how many of its links pass a test.
-pub proof fn same_links_count_alike(a: [Entry], b: [Entry], passes: fn(Candidate) -> Bool) {
+pub proof fn same_links_count_alike(a: [Entry], b: [Contender], passes: fn(Candidate) -> Bool) {
   require a.size == b.size, every i, entry in a { entry.link == b[i].link }
   claim a.count(entry => passes(entry.link)) == b.count(entry => passes(entry.link))
 }

@@ -38,7 +38,7 @@ expect [1, 119, 120, 2879, 2880].map(age_in_words)
   == ["1 minute", "119 minutes", "2 hours", "47 hours", "2 days"]
 
 pub fn for_position(entries: [Entry], index: Int) -> List<Text> {
-  Entry { link, hidden_above, crowded_above } = entries[index]
+  Entry { link, counts: passed } = entries[index]
   comparison = match entries.get(index - 1) {
     none => "is the best of the links that can be shown"
     some(above) if above.link.score == link.score => "ties with the link above, which is newer"
@@ -46,15 +46,17 @@ pub fn for_position(entries: [Entry], index: Int) -> List<Text> {
   }
 
   var reasons: List<Text> = ["Its score of {link.score} {comparison}."]
-  if hidden_above > 0 {
+  if passed.hidden > 0 {
     reasons.push(
-      "It moved up past {hidden_above.with_noun("link", "links")} from sites that you hide."
+      "It moved up past {passed.hidden.with_noun("link", "links")} from sites that you hide."
     )
   }
 
-  if crowded_above > 0 {
-    passed = crowded_above.with_noun("link", "links")
-    reasons.push("It moved up past {passed} from sites that already have {site_limit} on the page.")
+  if passed.crowded > 0 {
+    crowded = passed.crowded.with_noun("link", "links")
+    reasons.push(
+      "It moved up past {crowded} from sites that already have {site_limit} on the page."
+    )
   }
 
   reasons
