@@ -225,11 +225,16 @@ fn Ledger.record_with_kept_link(
   standing: Standing,
   votes_changed: Bool,
 ) {
-  kept_id = standing.merged_into?.id else id
-  var kept = if standing.merged_into is none { standing } else { @known_standing(kept_id) }
-  if votes_changed { kept = @with_group_recounted(kept_id, kept) }
-  @count_and_record(tx, kept_id, kept)
-  if standing.merged_into is not none { @count_and_record_too(id, standing) }
+  if standing.merged_into is some(merge) {
+    var kept = @known_standing(merge.id)
+    if votes_changed { kept = @with_group_recounted(merge.id, kept) }
+    @count_and_record(tx, id, standing)
+    @count_and_record_too(merge.id, kept)
+  } else if votes_changed {
+    @count_and_record(tx, id, @with_group_recounted(id, standing))
+  } else {
+    @count_and_record(tx, id, standing)
+  }
 }
 
 // A link that was saved with this identity comes first, and then the oldest that has it today.

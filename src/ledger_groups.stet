@@ -55,13 +55,18 @@ pub fn Ledger.undo_merge(edit self, tx: Tx, id: Str) {
   claim fails == ((old self).standing_at(id, old @now) is none)
   claim @standing_at(id, @now)?.merged_into is none
   claim @only_regrouped(old self)
+  claim if (old self).has_valid_starts() { @keeps_ages_lent(old self) }
 
   standing = @standing(id)
   merge = standing.merged_into else return
   kept = @known_standing(merge.id)
   @count_and_record(tx, id, Standing { ..standing, merged_into: none })
   group = @group_of(merge.id, kept.duplicates().filter(other => other != id))
+  spec borrowed = group?.age
   @count_and_record_too(merge.id, Standing { ..kept, group })
+
+  // As in a merge, the kept link's new row leaves its lender's as it was.
+  prove if borrowed is some(age) { age.duplicate != id and @lends(age, merge.id, @now) }
 }
 
 // The link that stands for this one, which is itself unless it's a duplicate.
