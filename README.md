@@ -156,9 +156,8 @@ password, once this one has started with `ADMIN_PASSWORD`. Going back takes a ba
 - Once its noise is gone, a fragment is taken to choose the page if it begins with `!`, or has `=`
   or `/` in it. So `#page=3` and `#page=4` of one document are two links, and pages that differ only
   by a plain `#word` are one. Either way, readers get the first submission's fragment.
-- Some spellings stay apart, such as `?id=7?utm_source=x`, `#_=_`,
-  `#/kites/`, or parameters that are reordered across `;`. So a buried link can come back with
-  `#x=1`.
+- Some spellings stay apart, such as `?id=7?utm_source=x`, `#_=_`, `#/kites/`, or parameters that
+  are reordered across `;`. So a buried link can come back with `#x=1`.
 - A real parameter that looks like tracking, such as `utm_zone`, is lost.
 - A link's `url` has its escapes written out, so it can be too long to submit again.
 
